@@ -1,0 +1,46 @@
+// Jobs, how they are ordered, and how they change.
+
+pub type JobId = Size  // Jobs are numbered from 0, in the order that they're submitted.
+pub type WorkerId = Size
+pub type Priority = i32  // A higher number is more urgent.
+
+pub type Tick = Size                // A moment of simulated time.
+pub type Ticks = u32 where it >= 1  // A length of simulated time.
+
+// One version of a job. Its submitter numbers the versions, and each one describes the whole job,
+// so a worker only ever needs the newest.
+pub data Job {
+  id: JobId,
+  work: Ticks,
+  priority: Priority,
+  is_canceled: Bool = false,
+  version: Size = 0,
+}
+
+pub type Change = set_priority(Priority) | cancel
+
+// Returns the job's next version. A cancel is final, so a canceled job has no later one.
+pub fn Job.changed(self, change: Change) -> Job {
+  claim result.id == @id and result.work == @work
+  claim if @is_canceled { result == self } else { result.version > @version }
+
+  if @is_canceled { return self }
+  match change {
+    :set_priority(priority) => Job { ..self, priority, version: @version + 1 }
+    :cancel => Job { ..self, is_canceled: true, version: @version + 1 }
+  }
+}
+
+pub fn newest(known: Job, heard: Job) -> Job {
+  claim result == known or result == heard
+  claim result.version == max(known.version, heard.version)
+
+  if heard.version > known.version { heard } else { known }
+}
+
+// A job's place in line. The least one is the most urgent, and no two jobs share one.
+pub data Urgency { negated_priority: Int, job: JobId }
+
+pub Urgency is Ordered
+
+pub fn Job.urgency(self) -> Urgency { Urgency { negated_priority: -Int(@priority), job: @id } }
