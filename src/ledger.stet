@@ -1,12 +1,36 @@
 // What one worker keeps on disk: every job that it has heard of, and its queue. Each method is one
 // atomic write, and a crash leaves the ledger as it was.
+//
+// A job moves by a handoff. The sender gives the job up before it sends anything, and never takes
+// it back, however long a receipt takes. Each move has a number, and a receiver takes a job only by
+// a later move than any that it has seen, so a late or repeated handoff can't make a second owner.
+//
+// A change travels the same way. A worker that hears a newer version of a job that has left sends
+// its last handoff again, with that version in it.
 import sorted
 import ./jobs { Job, JobId, Urgency, WorkerId, newest }
 
 // Where a job is, as far as this worker knows.
-pub type Place = waiting | running | finished | dropped
+pub type Place =
+  | waiting
+  | running
+  | finished
+  | dropped            // It was canceled.
+  | sending(WorkerId)  // It has left, and the receiver has yet to confirm this version.
+  | sent(WorkerId)
 
-pub data Record { job: Job, place: Place }
+// `moves` is how many times the job had moved when it last came to this worker.
+pub data Record { job: Job, moves: Size, place: Place }
+
+// Only a ledger can make these two, so other code can lose, delay or repeat one, but not forge one.
+pub type Handoff {
+  pub readonly from: WorkerId,
+  pub readonly to: WorkerId,
+  pub readonly job: Job,
+  pub readonly moves: Size,  // This counts the move that it announces.
+}
+
+pub type Receipt { pub readonly handoff: Handoff }
 
 pub type Ledger {
   pub readonly worker: WorkerId,
@@ -40,8 +64,43 @@ pub fn Ledger.new(worker: WorkerId) -> Ledger {
 
 // Takes in a new job from its submitter, or any version of one that was submitted here before.
 pub fn Ledger.submit(edit self, job: Job) {
-  record = learned(@records.get(job.id), job)
+  record = learned(@records.get(job.id), job, 0)
   store(edit @records, edit @queue, record)
+}
+
+// Gives a job to another worker, and returns the handoff to send. Only a waiting job can be given.
+pub fn Ledger.hand_over(edit self, id: JobId, to: WorkerId) -> Handoff? {
+  record = try @records.get(id)
+  if record.place is not :waiting { return none }
+  store(edit @records, edit @queue, Record { ..record, place: :sending(to) })
+  @unconfirmed(id)
+}
+
+// Returns the handoff of this job that has to be sent until its receipt comes, if there is one.
+pub fn Ledger.unconfirmed(self, id: JobId) -> Handoff? {
+  record = try @records.get(id)
+  :sending(to) = record.place else return none
+  Handoff { from: @worker, to, job: record.job, moves: record.moves + 1 }
+}
+
+pub fn Ledger.receive(edit self, handoff: Handoff) -> Receipt {
+  require handoff.to == @worker
+
+  // The worker is left with the newer of the version that it knew and the one that came.
+  spec known = (old @records).get(handoff.job.id)?.job
+  claim @records.get(handoff.job.id)?.job
+    == if known is some(job) and job.version >= handoff.job.version { job } else { handoff.job }
+
+  record = learned(@records.get(handoff.job.id), handoff.job, handoff.moves)
+  store(edit @records, edit @queue, record)
+  Receipt { handoff }
+}
+
+// A receipt for an earlier move or an older version confirms nothing.
+pub fn Ledger.confirm(edit self, receipt: Receipt) {
+  handoff = receipt.handoff
+  if @unconfirmed(handoff.job.id) != handoff { return }
+  store(edit @records, edit @queue, Record { ..@records[handoff.job.id], place: :sent(handoff.to) })
 }
 
 // Starts the most urgent waiting job, unless there's none or a job is already running.
@@ -92,11 +151,20 @@ fn queued(job: Job) -> Place {
   if job.is_canceled { :dropped } else { :waiting }
 }
 
-// Returns a job's record once the worker has heard of this version of it.
-fn learned(known: Record?, heard: Job) -> Record {
-  record = known else return Record { job: heard, place: queued(heard) }
+// Returns a job's record once the worker has heard that this move brought this version to it.
+fn learned(known: Record?, heard: Job, moves: Size) -> Record {
+  record = known else return Record { job: heard, moves, place: queued(heard) }
   job = newest(record.job, heard)
-  Record { job, place: if record.place is :waiting { queued(job) } else { record.place } }
+  has_come_back = record.place is :sending(_) | :sent(_) and moves > record.moves
+  if has_come_back { return Record { job, moves, place: queued(job) } }
+
+  place: Place = match record.place {
+    :waiting => queued(job)
+    :sent(to) if job.version > record.job.version => :sending(to)
+    :running | :finished | :dropped | :sending(_) | :sent(_) => record.place
+  }
+
+  Record { ..record, job, place }
 }
 
 // Every write goes through here, which keeps the queue in step with the records.

@@ -64,3 +64,72 @@ test "a job that was canceled as it ran isn't started again after a crash" {
   ledger.recover()
   expect ledger.start() is none
 }
+
+fn Ledger.give(edit self, id: JobId, to: WorkerId) -> Handoff {
+  @hand_over(id, to) else panic("the job is waiting")
+}
+
+fn Ledger.owed(self, id: JobId) -> Handoff { @unconfirmed(id) else panic("a handoff is owed") }
+
+test "a job that's given away is the receiver's alone, even after a restart" {
+  var ann = ledger_with(0, [job(0, 1)]), bo = Ledger.new(1)
+  handoff = ann.give(0, 1)
+  ann.recover()
+  expect ann.start() is none and ann.hand_over(0, 2) is none
+  expect ann.unconfirmed(0) == handoff
+
+  ann.confirm(bo.receive(handoff))
+  expect ann.unconfirmed(0) is none and bo.run_all() == [0]
+
+  _ = bo.receive(handoff)
+  expect bo.start() is none
+}
+
+test "a running job can't be given away" {
+  var ann = ledger_with(0, [job(0, 1)])
+  expect ann.start() is not none
+  expect ann.hand_over(0, 1) is none and ann.hand_over(7, 1) is none
+}
+
+test "a job can come back, and the messages of its first move then change nothing" {
+  var ann = ledger_with(0, [job(0, 1)]), bo = Ledger.new(1)
+  first = ann.give(0, 1)
+  late_receipt = bo.receive(first)
+  _ = ann.receive(bo.give(0, 0))
+  _ = bo.receive(first)
+  expect bo.start() is none
+
+  third = ann.give(0, 1)
+  ann.confirm(late_receipt)
+  expect ann.unconfirmed(0) == third
+}
+
+test "a change follows a job through two moves" {
+  var ann = ledger_with(0, [job(0, 1)]), bo = Ledger.new(1), cy = ledger_with(2, [job(1, 5)])
+  first_receipt = bo.receive(ann.give(0, 1))
+  ann.confirm(first_receipt)
+  bo.confirm(cy.receive(bo.give(0, 2)))
+
+  ann.submit(job(0, 1).changed(:set_priority(9)))
+  ann.confirm(first_receipt)
+  _ = bo.receive(ann.owed(0))
+  _ = cy.receive(bo.owed(0))
+  expect cy.run_all() == [0, 1]
+}
+
+test "a job that comes back with an old priority takes the newer one that waited for it" {
+  var ann = ledger_with(0, [job(0, 1), job(1, 5)]), bo = Ledger.new(1)
+  _ = bo.receive(ann.give(0, 1))
+  ann.submit(job(0, 1).changed(:set_priority(9)))
+  _ = ann.receive(bo.give(0, 0))
+  expect ann.run_all() == [0, 1]
+}
+
+test "a cancel that overtakes its job still stops it" {
+  var ann = ledger_with(0, [job(0, 1)]), bo = Ledger.new(1)
+  slow = ann.give(0, 1)
+  ann.submit(job(0, 1).changed(:cancel))
+  _ = bo.receive(ann.owed(0))
+  _ = bo.receive(slow)
+  expect bo.start() is none
+}
