@@ -7,7 +7,7 @@
 - **Is an older job of equal priority "more urgent"?** Here it goes first in a queue, but the report counts only jobs of strictly higher priority.
 
 ## Rules that must always hold
-1. No two workers can ever start the same job, even during an exchange or a restart, and no job finishes twice.
+1. Two workers are never entitled to start the same job at once, even during an exchange or a restart, and no job finishes twice.
 2. No job is lost: each one finishes, unless it was canceled.
 3. A worker always starts the most urgent job that it owns.
 4. The newest priority change follows a job through every move, and an older one never replaces it.

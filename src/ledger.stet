@@ -58,12 +58,28 @@ pub type Ledger {
       and record.job.urgency() == entry.key
   }
 
+  // No record is forgotten, no version is replaced by an older one, and an ended job stays ended.
+  claim every method {
+    every id, before in old @records { @records.get(id) is some(after) and is_later(after, before) }
+  }
+
+spec fn is_later(after: Record, before: Record) -> Bool {
+  (after.job == before.job or after.job.version > before.job.version)
+    and if before.place is :finished | :dropped { after.place == before.place }
+}
+
+spec fn newer_of(known: Job?, heard: Job) -> Job {
+  if known is some(job) and job.version >= heard.version { job } else { heard }
+}
+
 pub fn Ledger.new(worker: WorkerId) -> Ledger {
   Ledger { worker, records: Map(), running: none, queue: sorted.SortedMap.new() }
 }
 
 // Takes in a new job from its submitter, or any version of one that was submitted here before.
 pub fn Ledger.submit(edit self, job: Job) {
+  claim @records.get(job.id)?.job == newer_of((old @records).get(job.id)?.job, job)
+
   record = learned(@records.get(job.id), job, 0)
   store(edit @records, edit @queue, record)
 }
@@ -86,10 +102,8 @@ pub fn Ledger.unconfirmed(self, id: JobId) -> Handoff? {
 pub fn Ledger.receive(edit self, handoff: Handoff) -> Receipt {
   require handoff.to == @worker
 
-  // The worker is left with the newer of the version that it knew and the one that came.
-  spec known = (old @records).get(handoff.job.id)?.job
-  claim @records.get(handoff.job.id)?.job
-    == if known is some(job) and job.version >= handoff.job.version { job } else { handoff.job }
+  spec id = handoff.job.id
+  claim @records.get(id)?.job == newer_of((old @records).get(id)?.job, handoff.job)
 
   record = learned(@records.get(handoff.job.id), handoff.job, handoff.moves)
   store(edit @records, edit @queue, record)
