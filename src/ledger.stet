@@ -76,6 +76,19 @@ pub fn Ledger.new(worker: WorkerId) -> Ledger {
   Ledger { worker, records: Map(), running: none, queue: sorted.SortedMap.new() }
 }
 
+pub fn Ledger.has_waiting(self) -> Bool { not @queue.is_empty() }
+
+// Returns up to `count` of the waiting jobs, from the most urgent on.
+pub fn Ledger.leading(self, count: Size) -> List<Urgency> {
+  var leaders = List<Urgency>()
+  for entry in @queue.iter() {
+    if leaders.size == count { break }
+    leaders.push(entry.key)
+  }
+
+  leaders
+}
+
 // Takes in a new job from its submitter, or any version of one that was submitted here before.
 pub fn Ledger.submit(edit self, job: Job) {
   claim @records.get(job.id)?.job == newer_of((old @records).get(job.id)?.job, job)
