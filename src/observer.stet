@@ -1,0 +1,78 @@
+// The measure of how far the workers stray. An observer sees every submission, change and start at
+// once, so it knows what one shared queue would hold. No worker can see it.
+import sorted
+import ./jobs { Job, JobId, Priority, Urgency }
+
+// A job that's traveling, or is held up by a crash, hasn't started either.
+pub type Stage = not_started | running | finished
+
+pub data Seen { job: Job, stage: Stage }
+
+pub fn Seen.is_waiting(self) -> Bool { @stage is :not_started and not @job.is_canceled }
+
+pub type Observer {
+  pub readonly jobs: Map<JobId, Seen>,
+  shared_queue: sorted.SortedMap<Urgency, ()>,
+}
+  claim every id, seen in @jobs { seen.job.id == id }
+  claim @shared_queue.is_valid()
+  claim every _, seen in @jobs {
+    if seen.is_waiting() { @shared_queue.has(seen.job.urgency()) }
+  }
+  claim every entry in @shared_queue.entries() {
+    @jobs.get(entry.key.job) is some(seen) and seen.is_waiting() and seen.job.urgency() == entry.key
+  }
+  claim every priority: Priority {
+    @shared_queue.entries().count(entry => entry.key.negated_priority < -Int(priority))
+      == @jobs.values().count(seen => seen.is_waiting() and seen.job.priority > priority)
+  }
+
+pub fn Observer.new() -> Observer {
+  Observer { jobs: Map(), shared_queue: sorted.SortedMap.new() }
+}
+
+// Notes a new job, or a job's newest version.
+pub fn Observer.submit(edit self, job: Job) {
+  @store(Seen { job, stage: @jobs.get(job.id)?.stage else :not_started })
+}
+
+// These three also check, on every run, that no job is running twice or runs after it has finished.
+pub fn Observer.start(edit self, id: JobId) { @advance(id, :not_started, :running) }
+pub fn Observer.finish(edit self, id: JobId) { @advance(id, :running, :finished) }
+pub fn Observer.interrupt(edit self, id: JobId) { @advance(id, :running, :not_started) }
+
+pub fn Observer.count_waiting_above(self, priority: Priority) -> Size {
+  claim result == @jobs.values().count(seen => seen.is_waiting() and seen.job.priority > priority)
+
+  first_of_that_priority = Urgency { negated_priority: -Int(priority), job: 0 }
+  ahead = @shared_queue.iter().less_than(first_of_that_priority).count()
+
+  // The entries before that place in line are exactly those of a higher priority.
+  spec entries = @shared_queue.entries()
+  prove every entry in entries[..ahead] { entry.key.negated_priority < -Int(priority) }
+  prove every entry in entries[ahead..] { entry.key.negated_priority >= -Int(priority) }
+  proof count_join(
+    entries[..ahead],
+    entries[ahead..],
+    entry => entry.key.negated_priority < -Int(priority),
+  )
+  prove ahead == entries.count(entry => entry.key.negated_priority < -Int(priority))
+  ahead
+}
+
+fn Observer.advance(edit self, id: JobId, from: Stage, to: Stage) {
+  seen = @jobs[id]
+  if seen.stage != from {
+    panic("a job went to a stage that can't follow the one it was in")
+  }
+
+  @store(Seen { ..seen, stage: to })
+}
+
+fn Observer.store(edit self, seen: Seen) {
+  if @jobs.put(seen.job.id, seen) is some(earlier) and earlier.is_waiting() {
+    _ = @shared_queue.remove(earlier.job.urgency())
+  }
+
+  if seen.is_waiting() { _ = @shared_queue.put(seen.job.urgency(), ()) }
+}
