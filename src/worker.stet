@@ -42,8 +42,6 @@ pub fn Worker.boot(take ledger: Ledger, policy: Policy, rng: random.Rng, now: Ti
   worker
 }
 
-pub fn Worker.crash(take self) -> Ledger { take @ledger }
-
 pub fn Worker.start(edit self) -> Job? { @ledger.start() }
 
 pub fn Worker.finish(edit self) { @ledger.finish() }

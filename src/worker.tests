@@ -78,7 +78,7 @@ test "a handoff is sent again until its receipt comes" {
 
 test "a restarted worker sends its handoff again, and queues only the job that it was running" {
   (ann, handoff) = giver()
-  var restarted = Worker.boot(ann.crash(), pair, random.new(1), 3)
+  var restarted = Worker.boot(ann.ledger, pair, random.new(1), 3)
   expect restarted.take_outbox() == handoff and restarted.waiting() == [0]
 }
 

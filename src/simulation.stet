@@ -1,0 +1,225 @@
+// Plays a scenario on simulated machines, skipping the ticks in which nothing happens.
+import random
+import sorted
+import ./dealing { Depth }
+import ./jobs { Job, JobId, Tick, Ticks, WorkerId }
+import ./ledger { Ledger }
+import ./network { Conditions, Network, Traffic }
+import ./observer { Observer }
+import ./scenario { Action, Scenario }
+import ./worker { Policy, Worker }
+
+pub data Settings { conditions: Conditions, depth: Depth, period: Ticks?, seed: Int }
+
+pub data Start {
+  at: Tick,
+  worker: WorkerId,
+  job: Job,    // The newest version at that tick.
+  known: Job,  // The version that the worker had, which is older if a change was still on its way.
+  moves: Size,
+  more_urgent: Size,
+}
+
+pub type Ending = finished | interrupted
+
+pub data Run { start: Start, ended_at: Tick, ending: Ending, is_canceled: Bool }
+
+pub data Outcome {
+  runs: List<Run>,        // In the order that they ended.
+  canceled: List<JobId>,  // The jobs that a cancel kept from finishing.
+  traffic: Traffic,
+}
+
+type Machine = up(Worker) | down(Outage)
+
+// `held` is what has been submitted to the worker while it's down.
+data Outage { disk: Ledger, until: Tick, held: List<Job> = [] }
+
+// A job's submitter is beside one worker, its home, and reaches it without the network.
+data Submitter { job: Job, home: WorkerId }
+
+type Simulation {
+  scenario: read Scenario,
+  policy: Policy,
+  rng: random.Rng,
+  network: Network,
+  machines: List<Machine>,
+  observer: Observer,
+  now: Tick = 0,
+  events_done: Size = 0,
+  submitters: List<Submitter> = [],  // By JobId.
+  running: Map<WorkerId, Start> = Map(),
+  runs: List<Run> = [],
+
+  // When each machine has to be looked at. An alarm that's no longer needed does no harm.
+  alarms: sorted.SortedSet<(Tick, WorkerId)> = sorted.SortedSet.new(),
+}
+
+pub fn play(scenario: Scenario, settings: Settings) -> Outcome {
+  var simulation = Simulation.new(scenario, settings)
+  while simulation.next_tick() is some(tick) { simulation.play_tick(tick) }
+  simulation.outcome()
+}
+
+fn Simulation.new(scenario: Scenario, settings: Settings) -> Simulation {
+  policy = Policy {
+    worker_count: scenario.worker_count,
+    depth: settings.depth,
+    period: settings.period,
+    retry_after: 2 * Int(settings.conditions.max_delay),
+  }
+
+  var rng = random.new(settings.seed)
+  network = Network.new(settings.conditions, random.new(rng.next()))
+  machines = List.filled_by(scenario.worker_count, id => {
+    Machine.up(Worker.boot(Ledger.new(id), policy, random.new(rng.next()), 0))
+  })
+
+  Simulation { scenario, policy, rng, network, machines, observer: Observer.new() }
+}
+
+// Returns none once nothing is left to happen.
+fn Simulation.next_tick(self) -> Tick? {
+  ticks = [@scenario.events.get(@events_done)?.at, @network.next_arrival(), @alarms.first()?.0]
+  ticks.filter_map(tick => tick).min()
+}
+
+fn Simulation.play_tick(edit self, now: Tick) {
+  @now = now
+  var awake = List<WorkerId>()
+  while @alarms.first() is some((due, id)) and due <= now {
+    awake.push(id)
+    @wake(id)
+    _ = @alarms.pop_first()
+  }
+
+  while @scenario.events.get(@events_done) is some(event) and event.at <= now {
+    awake.push(@apply(event.action))
+    @events_done += 1
+  }
+
+  while @network.deliver(now) is some(envelope) {
+    awake.push(envelope.to)
+    @worker(envelope.to).receive(envelope, now)
+  }
+
+  awake.sort()
+  awake.dedup()
+  @start_jobs(awake)
+  for id in awake { @send_and_set_alarms(id) }
+}
+
+fn Simulation.worker(self, id: WorkerId) -> edit Worker {
+  match edit @machines[id] {
+    :up(worker) => worker
+    :down(_) => panic("a machine that's down does nothing and hears nothing")
+  }
+}
+
+// Ends the machine's job or its outage, if that's due.
+fn Simulation.wake(edit self, id: WorkerId) {
+  if @running.get(id) is some(start) and start.at + start.job.work == @now {
+    @observer.finish(start.job.id)
+    @worker(id).finish()
+    @end_run(id, :finished)
+  }
+
+  if @machines[id] is :down(outage) and outage.until == @now {
+    var worker = Worker.boot(outage.disk, @policy, random.new(@rng.next()), @now)
+    for job in outage.held { worker.submit(job, @now) }
+    @machines[id] = :up(worker)
+  }
+}
+
+// Returns the worker that the action happens to.
+fn Simulation.apply(edit self, action: Action) -> WorkerId {
+  match action {
+    :submit(job, home) => {
+      @submitters.push(Submitter { job, home })
+      @submit_newest(job.id)
+    }
+    :change(id, change) => {
+      @submitters[id].job = @submitters[id].job.changed(change)
+      @submit_newest(id)
+    }
+    :crash(id, length) => {
+      @crash(id, @now + length)
+      id
+    }
+    :isolate(id, length) => {
+      @network.isolate(id, @now + length)
+      id
+    }
+  }
+}
+
+fn Simulation.submit_newest(edit self, id: JobId) -> WorkerId {
+  Submitter { job, home } = @submitters[id]
+  @observer.submit(job)
+  match edit @machines[home] {
+    :up(worker) => worker.submit(job, @now)
+    :down(outage) => outage.held.push(job)
+  }
+
+  home
+}
+
+fn Simulation.crash(edit self, id: WorkerId, until: Tick) {
+  if @running.get(id) is some(start) {
+    @observer.interrupt(start.job.id)
+    @end_run(id, :interrupted)
+  }
+
+  @network.isolate(id, until)
+  match edit @machines[id] {
+    :up(worker) => @machines[id] = :down(Outage { disk: worker.ledger, until })
+    :down(outage) => outage.until = max(outage.until, until)
+  }
+}
+
+fn Simulation.end_run(edit self, id: WorkerId, ending: Ending) {
+  start = @running.swap_remove(id) else panic("only a running job can end")
+  is_canceled = @submitters[start.job.id].job.is_canceled
+  @runs.push(Run { start, ended_at: @now, ending, is_canceled })
+}
+
+// Every job of this tick starts before any is measured, so none counts as waiting for another.
+fn Simulation.start_jobs(edit self, awake: [WorkerId]) {
+  var started = List<(WorkerId, Job)>()
+  for id in awake {
+    if edit @machines[id] is :up(worker) and worker.start() is some(known) {
+      @observer.start(known.id)
+      started.push((id, known))
+    }
+  }
+
+  for (id, known) in started {
+    job = @submitters[known.id].job
+    moves = @worker(id).ledger.records[job.id].moves
+    more_urgent = @observer.count_waiting_above(job.priority)
+    @running[id] = Start { at: @now, worker: id, job, known, moves, more_urgent }
+    _ = @alarms.add((@now + job.work, id))
+  }
+}
+
+fn Simulation.send_and_set_alarms(edit self, id: WorkerId) {
+  match edit @machines[id] {
+    :up(worker) => {
+      worker.run_timers(@now)
+      for envelope in take worker.take_outbox() { @network.send(envelope, @now) }
+      if worker.next_timer() is some(due) { _ = @alarms.add((due, id)) }
+    }
+    :down(outage) => _ = @alarms.add((outage.until, id))
+  }
+}
+
+fn Simulation.outcome(self) -> Outcome {
+  var canceled = List<JobId>()
+  for id, seen in @observer.jobs {
+    if seen.stage is :finished { continue }
+    if not seen.job.is_canceled { panic("a job was lost") }
+    canceled.push(id)
+  }
+
+  Outcome { runs: @runs, canceled, traffic: @network.traffic }
+}
