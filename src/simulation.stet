@@ -3,7 +3,6 @@ import random
 import sorted
 import ./dealing { Depth }
 import ./jobs { Job, JobId, Tick, Ticks, WorkerId }
-import ./ledger { Ledger }
 import ./network { Conditions, Network, Traffic }
 import ./observer { Observer }
 import ./scenario { Action, Scenario }
@@ -30,18 +29,16 @@ pub data Outcome {
   traffic: Traffic,
 }
 
-type Machine = up(Worker) | down(Outage)
+data Machine { worker: Worker, outage: Outage? = none }
 
 // `held` is what has been submitted to the worker while it's down.
-data Outage { disk: Ledger, until: Tick, held: List<Job> = [] }
+data Outage { until: Tick, held: List<Job> = [] }
 
 // A job's submitter is beside one worker, its home, and reaches it without the network.
 data Submitter { job: Job, home: WorkerId }
 
 type Simulation {
   scenario: read Scenario,
-  policy: Policy,
-  rng: random.Rng,
   network: Network,
   machines: List<Machine>,
   observer: Observer,
@@ -72,10 +69,10 @@ fn Simulation.new(scenario: Scenario, settings: Settings) -> Simulation {
   var rng = random.new(settings.seed)
   network = Network.new(settings.conditions, random.new(rng.next()))
   machines = List.filled_by(scenario.worker_count, id => {
-    Machine.up(Worker.boot(Ledger.new(id), policy, random.new(rng.next()), 0))
+    Machine { worker: Worker.new(id, policy, random.new(rng.next())) }
   })
 
-  Simulation { scenario, policy, rng, network, machines, observer: Observer.new() }
+  Simulation { scenario, network, machines, observer: Observer.new() }
 }
 
 // Returns none once nothing is left to happen.
@@ -103,17 +100,16 @@ fn Simulation.play_tick(edit self, now: Tick) {
     @worker(envelope.to).receive(envelope, now)
   }
 
+  awake.retain(id => @machines[id].outage is none)
   awake.sort()
   awake.dedup()
   @start_jobs(awake)
-  for id in awake { @send_and_set_alarms(id) }
+  for id in awake { @send_and_set_alarm(id) }
 }
 
 fn Simulation.worker(self, id: WorkerId) -> edit Worker {
-  match edit @machines[id] {
-    :up(worker) => worker
-    :down(_) => panic("a machine that's down does nothing and hears nothing")
-  }
+  if @machines[id].outage is not none { panic("a machine that's down does and hears nothing") }
+  @machines[id].worker
 }
 
 // Ends the machine's job or its outage, if that's due.
@@ -124,10 +120,10 @@ fn Simulation.wake(edit self, id: WorkerId) {
     @end_run(id, :finished)
   }
 
-  if @machines[id] is :down(outage) and outage.until == @now {
-    var worker = Worker.boot(outage.disk, @policy, random.new(@rng.next()), @now)
-    for job in outage.held { worker.submit(job, @now) }
-    @machines[id] = :up(worker)
+  edit machine = @machines[id]
+  if machine.outage?.until == @now and machine.outage.take() is some(outage) {
+    machine.worker.restart(@now)
+    for job in outage.held { machine.worker.submit(job, @now) }
   }
 }
 
@@ -156,9 +152,10 @@ fn Simulation.apply(edit self, action: Action) -> WorkerId {
 fn Simulation.submit_newest(edit self, id: JobId) -> WorkerId {
   Submitter { job, home } = @submitters[id]
   @observer.submit(job)
-  match edit @machines[home] {
-    :up(worker) => worker.submit(job, @now)
-    :down(outage) => outage.held.push(job)
+  if edit @machines[home].outage is some(outage) {
+    outage.held.push(job)
+  } else {
+    @worker(home).submit(job, @now)
   }
 
   home
@@ -171,9 +168,11 @@ fn Simulation.crash(edit self, id: WorkerId, until: Tick) {
   }
 
   @network.isolate(id, until)
-  match edit @machines[id] {
-    :up(worker) => @machines[id] = :down(Outage { disk: worker.ledger, until })
-    :down(outage) => outage.until = max(outage.until, until)
+  _ = @alarms.add((until, id))
+  if edit @machines[id].outage is some(outage) {
+    outage.until = max(outage.until, until)
+  } else {
+    @machines[id].outage = Outage { until }
   }
 }
 
@@ -187,7 +186,7 @@ fn Simulation.end_run(edit self, id: WorkerId, ending: Ending) {
 fn Simulation.start_jobs(edit self, awake: [WorkerId]) {
   var started = List<(WorkerId, Job)>()
   for id in awake {
-    if edit @machines[id] is :up(worker) and worker.start() is some(known) {
+    if @worker(id).start() is some(known) {
       @observer.start(known.id)
       started.push((id, known))
     }
@@ -202,15 +201,10 @@ fn Simulation.start_jobs(edit self, awake: [WorkerId]) {
   }
 }
 
-fn Simulation.send_and_set_alarms(edit self, id: WorkerId) {
-  match edit @machines[id] {
-    :up(worker) => {
-      worker.run_timers(@now)
-      for envelope in take worker.take_outbox() { @network.send(envelope, @now) }
-      if worker.next_timer() is some(due) { _ = @alarms.add((due, id)) }
-    }
-    :down(outage) => _ = @alarms.add((outage.until, id))
-  }
+fn Simulation.send_and_set_alarm(edit self, id: WorkerId) {
+  @worker(id).run_timers(@now)
+  for envelope in take @worker(id).take_outbox() { @network.send(envelope, @now) }
+  if @worker(id).next_timer() is some(due) { _ = @alarms.add((due, id)) }
 }
 
 fn Simulation.outcome(self) -> Outcome {

@@ -22,24 +22,29 @@ pub data Policy {
 
 data Retry { due: Tick, handoff: Handoff }
 
-// A crash loses all of this but the ledger.
+// A crash loses every field that has a default.
 pub type Worker {
   pub readonly ledger: Ledger,
   policy: Policy,
   rng: random.Rng,
-  next_summary: Tick,
+  next_summary: Tick = 0,
   newest_summaries: Map<WorkerId, Tick> = Map(),
   retries: Deque<Retry> = Deque(),  // Each waits equally long, so they're in order.
   outbox: List<Envelope> = [],
 }
 
-// Starts a worker from its disk, for the first time or after a crash.
-pub fn Worker.boot(take ledger: Ledger, policy: Policy, rng: random.Rng, now: Tick) -> Worker {
-  ledger.recover()
-  owed = ledger.records.filter_map((id, _) => ledger.unconfirmed(id))
-  var worker = Worker { ledger, policy, rng, next_summary: now }
-  for handoff in owed { worker.send_handoff(handoff, now) }
-  worker
+pub fn Worker.new(id: WorkerId, policy: Policy, rng: random.Rng) -> Worker {
+  Worker { ledger: Ledger.new(id), policy, rng }
+}
+
+// Starts again after a crash, from what's on disk.
+pub fn Worker.restart(edit self, now: Tick) {
+  disk = replace(edit @ledger, Ledger.new(@ledger.worker))
+  self = Worker { ledger: disk, policy: @policy, rng: @rng }
+  @ledger.recover()
+  for handoff in @ledger.records.filter_map((id, _) => @ledger.unconfirmed(id)) {
+    @send_handoff(handoff, now)
+  }
 }
 
 pub fn Worker.start(edit self) -> Job? { @ledger.start() }

@@ -4,7 +4,7 @@ const pair = Policy { worker_count: 2, depth: 4, period: 10, retry_after: 6 }
 fn job(id: JobId) -> Job { Job { id, work: 1, priority: i32(-id) } }
 
 fn worker_with(id: WorkerId, jobs: [JobId], policy: Policy = pair) -> Worker {
-  var worker = Worker.boot(Ledger.new(id), policy, random.new(1), 0)
+  var worker = Worker.new(id, policy, random.new(1))
   for each_id in jobs { worker.submit(job(each_id), 0) }
   _ = worker.start()
   worker
@@ -78,7 +78,8 @@ test "a handoff is sent again until its receipt comes" {
 
 test "a restarted worker sends its handoff again, and queues only the job that it was running" {
   (ann, handoff) = giver()
-  var restarted = Worker.boot(ann.ledger, pair, random.new(1), 3)
+  var restarted = ann
+  restarted.restart(3)
   expect restarted.take_outbox() == handoff and restarted.waiting() == [0]
 }
 
