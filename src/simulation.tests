@@ -80,3 +80,159 @@ test "an empty scenario, and one far in the future, end at once" {
   expect runs_of(["workers 3", "4294967295 submit a to 3 priority 1 work 4294967295"])
     == ["a@3 4294967295-8589934590 +0"]
 }
+
+// The tests below play random scenarios, with few priorities so that ties are common, and with
+// many changes and faults.
+fn random_scenario(edit rng: random.Rng, worker_count: Int) -> Scenario {
+  var lines: List<Text> = ["workers {worker_count}"]
+  for job in 0..rng.between(1, 40) {
+    at = rng.below(30)
+    home = if rng.chance(0.6) { 1 } else { rng.between(1, worker_count) }
+    lines.push(
+      "{at} submit {job} to {home} priority {rng.between(-2, 3)} work {rng.between(1, 12)}"
+    )
+    for _ in 0..rng.below(4) {
+      lines.push("{at + rng.below(40)} change {job} priority {rng.between(-2, 3)}")
+    }
+
+    if rng.chance(0.2) { lines.push("{at + rng.below(40)} cancel {job}") }
+  }
+
+  for _ in 0..rng.below(10) {
+    fault = if rng.chance(0.6) { "crash" } else { "isolate" }
+    lines.push("{rng.below(70)} {fault} {rng.between(1, worker_count)} for {rng.between(1, 15)}")
+  }
+
+  parse(lines.join("\n")) catch _ { panic("the scenario is valid") }
+}
+
+fn random_settings(edit rng: random.Rng) -> Settings {
+  conditions = Conditions {
+    loss: [0, 10, 30, 60, 100][rng.below(5)],
+    repeat: rng.between(0, 100),
+    min_delay: 1,
+    max_delay: Ticks(rng.between(1, 10)),
+  }
+
+  Settings {
+    conditions,
+    depth: Depth(rng.between(1, 8)),
+    period: Ticks(rng.between(1, 6)),
+    seed: rng.below(1000),
+  }
+}
+
+// What the scenario's lines alone say about a job at the end of a tick.
+data Asked { priority: Int, is_canceled: Bool }
+
+fn asked_by(scenario: Scenario, tick: Int) -> List<Asked> {
+  var asked = List<Asked>()
+  for event in scenario.events.filter(event => event.at <= tick) {
+    match event.action {
+      :submit(job, _) => asked.push(Asked { priority: job.priority, is_canceled: false })
+      :change(id, :set_priority(priority)) => if not asked[id].is_canceled {
+        asked[id].priority = priority
+      }
+      :change(id, :cancel) => asked[id].is_canceled = true
+      :crash(_, _) | :isolate(_, _) => {}
+    }
+  }
+
+  asked
+}
+
+// Counts the workers that hold the job, the handoffs that would give it to one, and its submitter
+// if it has yet to get through. A job should have just one of these.
+fn Simulation.count_entitled(self, id: JobId) -> Int {
+  var count = if @machines[@submitters[id].home].worker.ledger.records.has(id) { 0 } else { 1 }
+  for machine in @machines {
+    record = machine.worker.ledger.records.get(id) else continue
+    match record.place {
+      :waiting | :running | :finished | :dropped => count += 1
+      :sending(to) => if (@machines[to].worker.ledger.records.get(id)?.moves else 0)
+          <= record.moves {
+        count += 1
+      }
+      :sent(_) => {}
+    }
+  }
+
+  count
+}
+
+// A worker that's up is idle only if nothing waits there, and has just started its best job if any.
+fn Simulation.expect_best_started(self, id: WorkerId) {
+  if @machines[id].outage is not none { return }
+  for _, record in @machines[id].worker.ledger.records {
+    if record.place is not :waiting { continue }
+    start = @running.get(id) else panic("a worker is idle while it has a job")
+    if start.at < @now { continue }
+    expect not start.known.is_canceled
+    expect (start.known.priority, record.job.id) > (record.job.priority, start.known.id)
+  }
+}
+
+test "each job has one owner at every tick, and ends with its newest change" (seed: u32) {
+  var rng = random.new(seed)
+  scenario = random_scenario(edit rng, rng.between(2, 5))
+  var simulation = Simulation.new(scenario, random_settings(edit rng))
+  while simulation.next_tick() is some(tick) {
+    simulation.play_tick(tick)
+    for id in 0..simulation.submitters.size { expect simulation.count_entitled(id) == 1 }
+    for id in 0..scenario.worker_count { simulation.expect_best_started(id) }
+  }
+
+  outcome = simulation.outcome()
+  for id, asked in asked_by(scenario, simulation.now) {
+    finishes = outcome.runs.count(run => run.start.job.id == id and run.ending is :finished)
+    expect finishes + outcome.canceled.count(canceled => canceled == id) == 1
+    expect finishes == 1 or asked.is_canceled
+
+    for machine in simulation.machines {
+      record = machine.worker.ledger.records.get(id) else continue
+      expect record.place is :finished | :dropped | :sent(_)
+      if record.place is :sent(_) { continue }
+      expect Asked { priority: record.job.priority, is_canceled: record.job.is_canceled } == asked
+    }
+  }
+}
+
+test "each start's count matches one made from just the scenario and the list of runs" (seed: u32) {
+  var rng = random.new(seed)
+  scenario = random_scenario(edit rng, rng.between(2, 5))
+  runs = play(scenario, random_settings(edit rng)).runs
+  expect runs.map(run => run.ended_at).is_sorted()
+
+  for run in runs {
+    now = run.start.at
+    asked = asked_by(scenario, now)
+    priority = asked[run.start.job.id].priority
+    var more_urgent = 0
+    for id, other in asked {
+      is_taken = runs.any(its => {
+        its.start.job.id == id
+          and its.start.at <= now
+          and (its.ending is :finished or now < its.ended_at)
+      })
+
+      if other.priority > priority and not other.is_canceled and not is_taken { more_urgent += 1 }
+    }
+
+    expect run.start.job.priority == priority and run.start.more_urgent == more_urgent
+  }
+}
+
+test "a lone worker is one shared queue, and never strays" (seed: u32) {
+  var rng = random.new(seed)
+  outcome = play(random_scenario(edit rng, 1), random_settings(edit rng))
+  expect outcome.runs.all(run => run.start.more_urgent == 0 and run.start.known == run.start.job)
+  expect outcome.traffic.sent == 0
+}
+
+test "a scenario plays the same way each time" (seed: u32) {
+  var rng = random.new(seed)
+  scenario = random_scenario(edit rng, 4)
+  settings = random_settings(edit rng)
+  first = play(scenario, settings)
+  expect play(scenario, settings) == first
+}
