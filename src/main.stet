@@ -8,11 +8,13 @@ import ./network { Conditions, Percent }
 import ./report
 import ./scenario
 import ./simulation { Settings }
+import ./workload { Workload }
 
 // Simulates workers that exchange their most urgent jobs, and measures how far they stray from the
 // order of one shared queue.
 type Command =
   | run(scenario: cli.FileOrDash, RunOptions)  // play a scenario file, or - for standard input
+  | generate(Workload)                         // print a random scenario
 
 data RunOptions {
   summary: Bool,         // print only the totals
@@ -59,24 +61,33 @@ fn run(file: Path?, options: RunOptions) -> u8 {
   }
 
   outcome = simulation.play(script, options.settings())
-  totals = report.summary(outcome)
-  print(
-    if options.summary {
-      totals
-    } else {
-      report.completion_order(outcome, script.job_names) + "\n" + totals
+  io.with_stdout(add => {
+    if not options.summary {
+      add(report.completion_order(outcome, script.job_names) + "\n")
     }
-  )
-}
 
-fn print(text: Str) -> u8 {
-  io.with_stdout(add => add(text)) catch e { return io.report(3, "urgent: output was lost: {e}") }
+    add(report.summary(outcome))
+  }) catch e {
+    return report_lost_output(e)
+  }
+
   0
 }
+
+fn generate(workload: Workload) -> u8 {
+  io.with_stdout(add => workload.write(line => add("{line}\n"))) catch e {
+    return report_lost_output(e)
+  }
+
+  0
+}
+
+fn report_lost_output(e: io.Error) -> u8 { io.report(3, "urgent: output was lost: {e}") }
 
 fn main() -> u8 {
   command = cli.read<Command>("urgent") catch e { return cli.report(e) }
   match command {
     :run(file, options) => run(file.path(), options)
+    :generate(workload) => generate(workload)
   }
 }

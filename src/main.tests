@@ -99,3 +99,12 @@ test "a reader that goes away ends the tool with 141" with scenarios {
     expect process.wait_for_exit(1m) == 141
   })
 }
+
+test "generate prints a scenario that run plays, and its seed chooses which" with scenarios {
+  with_tool(() => {
+    made = run_command("generate --jobs 20 --span 50 --cancels 0").stdout
+    expect run_command("run - --summary", input: made).stdout.contains(" 20 finished ")
+    expect run_command("generate --jobs 20 --span 50 --cancels 0").stdout == made
+    expect run_command("generate --jobs 20 --span 50 --cancels 0 --seed 2").stdout != made
+  })
+}
