@@ -23,6 +23,10 @@ pub type Change = set_priority(Priority) | cancel
 pub fn Job.changed(self, change: Change) -> Job {
   claim result.id == @id and result.work == @work
   claim if @is_canceled { result == self } else { result.version > @version }
+  claim @is_canceled or match change {
+    :set_priority(priority) => result.priority == priority and not result.is_canceled
+    :cancel => result.priority == @priority and result.is_canceled
+  }
 
   if @is_canceled { return self }
   match change {

@@ -63,6 +63,20 @@ pub type Ledger {
     every id, before in old @records { @records.get(id) is some(after) and is_later(after, before) }
   }
 
+  // A job ends only by running, or by being canceled.
+  claim every method {
+    every id, after in @records {
+      if after.place is :finished { (old @records).get(id)?.place is some(:running | :finished) }
+    }
+  }
+  claim every method {
+    every id, after in @records {
+      if after.place is :dropped {
+        after.job.is_canceled or (old @records).get(id)?.place == :dropped
+      }
+    }
+  }
+
 spec fn is_later(after: Record, before: Record) -> Bool {
   (after.job == before.job or after.job.version > before.job.version)
     and if before.place is :finished | :dropped { after.place == before.place }
@@ -107,6 +121,8 @@ pub fn Ledger.hand_over(edit self, id: JobId, to: WorkerId) -> Handoff? {
 
 // Returns the handoff of this job that has to be sent until its receipt comes, if there is one.
 pub fn Ledger.unconfirmed(self, id: JobId) -> Handoff? {
+  claim if result is some(handoff) { @records.get(id)?.job == handoff.job }
+
   record = try @records.get(id)
   :sending(to) = record.place else return none
   Handoff { from: @worker, to, job: record.job, moves: record.moves + 1 }
@@ -158,6 +174,8 @@ pub fn Ledger.start(edit self) -> Job? {
 }
 
 pub fn Ledger.finish(edit self) {
+  claim old @running is some(id) and @records.get(id)?.place == :finished
+
   id = @running else panic("only a running job can finish")
   store(edit @records, edit @queue, Record { ..@records[id], place: :finished })
   @running = none
