@@ -14,3 +14,18 @@
 5. A worker never starts a job that it knows is canceled.
 6. The reported number of more urgent jobs waiting at each start is exact.
 7. The same scenario, options and seed always give the same report.
+
+## Other rules that a user would notice
+- A job's submitter reaches the worker that it names at once, without the network, and sends the job's changes there too. If that worker is down, they wait for it to restart.
+- A change is held up while a worker on the job's trail is down or cut off. The jobs of a worker that's down wait for it, and nobody takes them over.
+- A cancel is final: later changes to that job are ignored. It doesn't stop a job that's running, though that job won't start again after a crash.
+- A job counts as waiting from its submission until it starts or is canceled, even while it travels or its worker is down. It waits again from the tick that a crash interrupts it.
+- The report shows and counts by each job's newest priority at that start, whether or not the worker had heard it. A start is "in order" if its count is 0.
+- Jobs that start in the same tick don't count as waiting for each other.
+- Within a tick, jobs finish and workers restart first. Then come the scenario's events in the order written, then arriving messages, then starts, and last summaries and retries. Runs that end in one tick are listed by worker, before any that are interrupted in it.
+- In a deal, the most urgent job stays where it is, unless the dealer is idle and takes it. A worker with nothing waiting answers summaries, but sends none.
+- A handoff is sent again after twice `--max-delay` without a receipt, for as long as it takes.
+- Outages that overlap last until the latest one ends. A message that reaches a worker that's down counts as lost.
+- A job's name is one word without `#`, and is used once. A change or a cancel before its job's submission is an error.
+- Ticks, lengths of time and priorities have 32 bits, and the number of workers and `--depth` have 16.
+- A generated job has a priority from 1 to 100 and takes 1 to 40 ticks. Its change or cancel comes within 100 ticks, and a generated crash lasts up to 100.
