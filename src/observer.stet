@@ -51,11 +51,6 @@ pub fn Observer.count_waiting_above(self, priority: Priority) -> Size {
   spec entries = @shared_queue.entries()
   prove every entry in entries[..ahead] { entry.key.negated_priority < -Int(priority) }
   prove every entry in entries[ahead..] { entry.key.negated_priority >= -Int(priority) }
-  proof count_join(
-    entries[..ahead],
-    entries[ahead..],
-    entry => entry.key.negated_priority < -Int(priority),
-  )
   prove ahead == entries.count(entry => entry.key.negated_priority < -Int(priority))
   ahead
 }
