@@ -27,22 +27,63 @@ pub type Observer {
       == @jobs.values().count(seen => seen.is_waiting() and seen.job.priority > priority)
   }
 
+// Whether this is all that has changed: the one job is now seen so.
+spec fn is_noted(after: Map<JobId, Seen>, before: Map<JobId, Seen>, seen: Seen) -> Bool {
+  after.get(seen.job.id) == seen and every other: JobId {
+    other == seen.job.id or after.get(other) == before.get(other)
+  }
+}
+
+spec fn has_advanced(
+  after: Map<JobId, Seen>,
+  before: Map<JobId, Seen>,
+  id: JobId,
+  from: Stage,
+  to: Stage,
+) -> Bool {
+  before.get(id) is some(seen)
+    and seen.stage == from
+    and is_noted(after, before, Seen { job: seen.job, stage: to })
+}
+
 pub fn Observer.new() -> Observer {
+  claim result.jobs.is_empty()
+
   Observer { jobs: Map(), shared_queue: sorted.SortedMap.new() }
 }
 
 // Notes a new job, or a job's newest version.
 pub fn Observer.submit(edit self, job: Job) {
+  spec stage = (old @jobs).get(job.id)?.stage else :not_started
+  claim is_noted(@jobs, old @jobs, Seen { job, stage })
+
   @store(Seen { job, stage: @jobs.get(job.id)?.stage else :not_started })
 }
 
 // These three also check, on every run, that no job is running twice or runs after it has finished.
-pub fn Observer.start(edit self, id: JobId) { @advance(id, :not_started, :running) }
-pub fn Observer.finish(edit self, id: JobId) { @advance(id, :running, :finished) }
-pub fn Observer.interrupt(edit self, id: JobId) { @advance(id, :running, :not_started) }
+pub fn Observer.start(edit self, id: JobId) {
+  claim has_advanced(@jobs, old @jobs, id, :not_started, :running)
+
+  @advance(id, :not_started, :running)
+}
+
+pub fn Observer.finish(edit self, id: JobId) {
+  claim has_advanced(@jobs, old @jobs, id, :running, :finished)
+
+  @advance(id, :running, :finished)
+}
+
+pub fn Observer.interrupt(edit self, id: JobId) {
+  claim has_advanced(@jobs, old @jobs, id, :running, :not_started)
+
+  @advance(id, :running, :not_started)
+}
 
 pub fn Observer.count_waiting_above(self, priority: Priority) -> Size {
-  claim result == @jobs.values().count(seen => seen.is_waiting() and seen.job.priority > priority)
+  // This spells out `is_waiting`, so that a slip there can't change the claim along with the code.
+  claim result == @jobs.values().count(seen => {
+    seen.stage is :not_started and not seen.job.is_canceled and seen.job.priority > priority
+  })
 
   first_of_that_priority = Urgency { negated_priority: -Int(priority), job: 0 }
   ahead = @shared_queue.iter().less_than(first_of_that_priority).count()
