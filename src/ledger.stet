@@ -63,6 +63,11 @@ pub type Ledger {
     every id, before in old @records { @records.get(id) is some(after) and is_later(after, before) }
   }
 
+  // A worker makes up no job and no version. These two keep only the one that they're given.
+  claim every method except [submit, receive] {
+    every id, after in @records { (old @records).get(id)?.job == after.job }
+  }
+
   // A job ends only by running, or by being canceled.
   claim every method {
     every id, after in @records {
@@ -82,11 +87,42 @@ spec fn is_later(after: Record, before: Record) -> Bool {
     and if before.place is :finished | :dropped { after.place == before.place }
 }
 
+// Whether the only change is to this job, of which the newer version was kept.
+pub spec fn has_heard(after: Ledger, before: Ledger, heard: Job) -> Bool {
+  after.records.get(heard.id)?.job == newer_of(before.records.get(heard.id)?.job, heard)
+    and after.running == before.running
+    and keeps_others(after, before, heard.id)
+}
+
 spec fn newer_of(known: Job?, heard: Job) -> Job {
   if known is some(job) and job.version >= heard.version { job } else { heard }
 }
 
+// Whether the only change to the records is that this job is now in that place.
+spec fn has_placed(after: Ledger, before: Ledger, id: JobId, place: Place) -> Bool {
+  before.records.get(id) is some(record)
+    and after.records.get(id) == Record { ..record, place }
+    and keeps_others(after, before, id)
+}
+
+spec fn keeps_others(after: Ledger, before: Ledger, id: JobId) -> Bool {
+  every other: JobId {
+    other == id or after.records.get(other) == before.records.get(other)
+  }
+}
+
+// Whether this handoff is of the job's latest move and version, and has yet to be confirmed.
+pub spec fn Ledger.owes(self, handoff: Handoff) -> Bool {
+  @records.get(handoff.job.id) is some(record)
+    and record.place == :sending(handoff.to)
+    and handoff.from == @worker
+    and handoff.job == record.job
+    and handoff.moves == record.moves + 1
+}
+
 pub fn Ledger.new(worker: WorkerId) -> Ledger {
+  claim result.worker == worker and result.records.is_empty()
+
   Ledger { worker, records: Map(), running: none, queue: sorted.SortedMap.new() }
 }
 
@@ -105,7 +141,7 @@ pub fn Ledger.leading(self, count: Size) -> List<Urgency> {
 
 // Takes in a new job from its submitter, or any version of one that was submitted here before.
 pub fn Ledger.submit(edit self, job: Job) {
-  claim @records.get(job.id)?.job == newer_of((old @records).get(job.id)?.job, job)
+  claim has_heard(self, old self, job)
 
   record = learned(@records.get(job.id), job, 0)
   store(edit @records, edit @queue, record)
@@ -113,6 +149,15 @@ pub fn Ledger.submit(edit self, job: Job) {
 
 // Gives a job to another worker, and returns the handoff to send. Only a waiting job can be given.
 pub fn Ledger.hand_over(edit self, id: JobId, to: WorkerId) -> Handoff? {
+  claim if (old @records).get(id)?.place == :waiting {
+    has_placed(self, old self, id, :sending(to))
+      and result is some(handoff)
+      and handoff.job.id == id
+      and @owes(handoff)
+  } else {
+    identical(self, old self) and result is none
+  }
+
   record = try @records.get(id)
   if record.place is not :waiting { return none }
   store(edit @records, edit @queue, Record { ..record, place: :sending(to) })
@@ -121,7 +166,8 @@ pub fn Ledger.hand_over(edit self, id: JobId, to: WorkerId) -> Handoff? {
 
 // Returns the handoff of this job that has to be sent until its receipt comes, if there is one.
 pub fn Ledger.unconfirmed(self, id: JobId) -> Handoff? {
-  claim if result is some(handoff) { @records.get(id)?.job == handoff.job }
+  claim (result is not none) == (@records.get(id)?.place is some(:sending(_)))
+  claim if result is some(handoff) { handoff.job.id == id and @owes(handoff) }
 
   record = try @records.get(id)
   :sending(to) = record.place else return none
@@ -131,8 +177,7 @@ pub fn Ledger.unconfirmed(self, id: JobId) -> Handoff? {
 pub fn Ledger.receive(edit self, handoff: Handoff) -> Receipt {
   require handoff.to == @worker
 
-  spec id = handoff.job.id
-  claim @records.get(id)?.job == newer_of((old @records).get(id)?.job, handoff.job)
+  claim has_heard(self, old self, handoff.job) and result.handoff == handoff
 
   record = learned(@records.get(handoff.job.id), handoff.job, handoff.moves)
   store(edit @records, edit @queue, record)
@@ -141,6 +186,13 @@ pub fn Ledger.receive(edit self, handoff: Handoff) -> Receipt {
 
 // A receipt for an earlier move or an older version confirms nothing.
 pub fn Ledger.confirm(edit self, receipt: Receipt) {
+  spec id = receipt.handoff.job.id
+  claim if (old self).owes(receipt.handoff) {
+    has_placed(self, old self, id, :sent(receipt.handoff.to))
+  } else {
+    identical(self, old self)
+  }
+
   handoff = receipt.handoff
   if @unconfirmed(handoff.job.id) != handoff { return }
   store(edit @records, edit @queue, Record { ..@records[handoff.job.id], place: :sent(handoff.to) })
@@ -164,6 +216,11 @@ pub fn Ledger.start(edit self) -> Job? {
   }
 
   claim if result is some(job) { not job.is_canceled and @running == job.id }
+  claim if result is some(job) {
+    has_placed(self, old self, job.id, :running)
+  } else {
+    identical(self, old self)
+  }
 
   if @running is not none { return none }
   id = (try @queue.first()).key.job
@@ -174,7 +231,7 @@ pub fn Ledger.start(edit self) -> Job? {
 }
 
 pub fn Ledger.finish(edit self) {
-  claim old @running is some(id) and @records.get(id)?.place == :finished
+  claim old @running is some(id) and has_placed(self, old self, id, :finished)
 
   id = @running else panic("only a running job can finish")
   store(edit @records, edit @queue, Record { ..@records[id], place: :finished })
@@ -184,6 +241,11 @@ pub fn Ledger.finish(edit self) {
 // Puts the job that a crash interrupted, if there is one, back in the queue.
 pub fn Ledger.recover(edit self) {
   claim @running is none
+  claim if old @running is some(id) {
+    has_placed(self, old self, id, if @records[id].job.is_canceled { :dropped } else { :waiting })
+  } else {
+    identical(self, old self)
+  }
 
   id = @running else return
   record = @records[id]
