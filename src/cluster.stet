@@ -3,7 +3,7 @@
 // A Cluster is any number of real ledgers, with a method for each thing that can happen to one.
 // Its network keeps every message for ever, and may deliver each at any time, as often as it likes
 // or never. The claims are about one job, `watched`, which may be any of them.
-import ./jobs { Job, JobId, WorkerId }
+import ./jobs { Change, Job, JobId, WorkerId }
 import ./ledger { Handoff, Ledger, Receipt, Record }
 
 pub type Cluster {
@@ -11,11 +11,31 @@ pub type Cluster {
   handoffs: List<Handoff>,
   receipts: List<Receipt>,
   watched: JobId,
+  // Each version of the job that its submitter has made.
+  versions: List<Job>,
   // The worker that the job is submitted to, and then each that it's given to.
   route: List<WorkerId>,
 }
   claim every worker, ledger in @ledgers { ledger.worker == worker }
   claim @route.size >= 1 and every worker in @route { worker < @ledgers.size }
+
+  // The versions are numbered in order, and none follows a cancel.
+  claim @versions.size >= 1
+  claim every number, job in @versions {
+    job.id == @watched
+      and job.version == number
+      and if job.is_canceled { number == @versions.size - 1 }
+  }
+
+  // Records and handoffs hold only the submitter's versions, and only a cancel drops the job.
+  claim every ledger in @ledgers {
+    if ledger.records.get(@watched) is some(record) {
+      is_one_of(record.job, @versions) and if record.place is :dropped { record.job.is_canceled }
+    }
+  }
+  claim every handoff in @handoffs {
+    if handoff.job.id == @watched { is_one_of(handoff.job, @versions) }
+  }
 
   // Records and handoffs all agree with the one route.
   claim every worker, ledger in @ledgers {
@@ -49,6 +69,8 @@ pub type Cluster {
     }
   }
 
+spec fn is_one_of(job: Job, versions: [Job]) -> Bool { versions.get(job.version) == job }
+
 spec fn is_on_route(record: Record, worker: Int, route: [WorkerId]) -> Bool {
   record.moves < route.size and route[record.moves] == worker and match record.place {
     :sending(to) | :sent(to) => record.moves + 1 < route.size and route[record.moves + 1] == to
@@ -69,16 +91,34 @@ spec fn is_sending(ledger: Ledger, id: JobId) -> Bool {
   ledger.records.get(id)?.place is some(:sending(_))
 }
 
-pub fn Cluster.new(worker_count: Size, watched: JobId, home: WorkerId) -> Cluster {
-  require home < worker_count
+spec fn Cluster.newest(self) -> Job { @versions[@versions.size - 1] }
+
+pub fn Cluster.new(worker_count: Size, job: Job, home: WorkerId) -> Cluster {
+  require home < worker_count, job.version == 0
 
   ledgers = List.filled_by(worker_count, worker => Ledger.new(worker))
-  Cluster { ledgers, handoffs: [], receipts: [], watched, route: [home] }
+  Cluster { ledgers, handoffs: [], receipts: [], watched: job.id, versions: [job], route: [home] }
 }
 
-// Every version of a job is submitted to the same worker.
-pub fn Cluster.submit(edit self, worker: WorkerId, job: Job) {
-  require worker < @ledgers.size, job.id != @watched or worker == @route[0]
+// The submitter makes a new version, unless it has canceled the job.
+pub fn Cluster.change(edit self, change: Change) {
+  job = @versions[@versions.size - 1]
+  if not job.is_canceled { @versions.push(job.changed(change)) }
+}
+
+// Every version goes to the same worker, though they may arrive late, twice or out of order.
+pub fn Cluster.submit(edit self, version: Size) {
+  require version < @versions.size
+
+  claim if version == @versions.size - 1 {
+    @ledgers[@route[0]].records.get(@watched)?.job == @newest()
+  }
+
+  @ledgers[@route[0]].submit(@versions[version])
+}
+
+pub fn Cluster.submit_another(edit self, worker: WorkerId, job: Job) {
+  require worker < @ledgers.size, job.id != @watched
 
   @ledgers[worker].submit(job)
 }
@@ -149,6 +189,25 @@ pub proof fn no_job_is_lost(cluster: Cluster) {
       and cluster.ledgers[cluster.route[last - 1]].records.get(cluster.watched) is some(record)
       and record.moves + 1 == last
       and record.place == :sending(cluster.route[last]))
+}
+
+pub proof fn only_its_submitter_cancels_a_job(cluster: Cluster) {
+  claim every ledger in cluster.ledgers {
+    if ledger.records.get(cluster.watched)?.place == :dropped { cluster.newest().is_canceled }
+  }
+}
+
+// Once the submitter's newest version has been taken in and nobody has a handoff of the job left to
+// send, its owner has that very version, with its priority and its cancel.
+pub proof fn the_owner_has_what_was_submitted(cluster: Cluster) {
+  require cluster.ledgers[cluster.route[0]].records.get(cluster.watched)?.job == cluster.newest()
+  require every ledger in cluster.ledgers { not is_sending(ledger, cluster.watched) }
+
+  spec owner = cluster.ledgers[cluster.route[cluster.route.size - 1]]
+  claim holds(owner, cluster.watched)
+    and owner.records.get(cluster.watched)?.job == cluster.newest()
+
+  changes_reach_the_owner(cluster, cluster.route[0])
 }
 
 // Once nobody has a handoff of the job left to send, its owner has every change that any worker
