@@ -48,3 +48,10 @@ pub data Urgency { negated_priority: Int, job: JobId }
 pub Urgency is Ordered
 
 pub fn Job.urgency(self) -> Urgency { Urgency { negated_priority: -Int(@priority), job: @id } }
+
+// The higher priority is the more urgent, and of two equal ones, the job submitted first.
+pub proof fn urgency_goes_by_priority(a: Job, b: Job) {
+  claim a.urgency().job == a.id
+  claim (a.urgency() < b.urgency())
+    == (a.priority > b.priority or (a.priority == b.priority and a.id < b.id))
+}

@@ -126,12 +126,39 @@ pub fn Ledger.new(worker: WorkerId) -> Ledger {
   Ledger { worker, records: Map(), running: none, queue: sorted.SortedMap.new() }
 }
 
-pub fn Ledger.has_waiting(self) -> Bool { not @queue.is_empty() }
+pub fn Ledger.has_waiting(self) -> Bool {
+  claim result == any _, record in @records { record.place is :waiting }
+
+  not @queue.is_empty()
+}
+
+// Whether these are the `count` most urgent waiting jobs in order, or all of them if fewer wait.
+pub spec fn Ledger.is_led_by(self, leaders: [Urgency], count: Int) -> Bool {
+  leaders.size <= count
+    and (every at in 1..leaders.size { leaders[at - 1] < leaders[at] })
+    and (every leader in leaders {
+      @records.get(leader.job) is some(record)
+        and record.place is :waiting
+        and record.job.urgency() == leader
+    })
+    and every _, record in @records {
+      if record.place is :waiting and not leaders.has(record.job.urgency()) {
+        leaders.size == count and every leader in leaders { leader < record.job.urgency() }
+      }
+    }
+}
 
 // Returns up to `count` of the waiting jobs, from the most urgent on.
 pub fn Ledger.leading(self, count: Size) -> List<Urgency> {
+  claim @is_led_by(result, count)
+
   var leaders = List<Urgency>()
+  spec entries = @queue.entries()
   for entry in @queue.iter() {
+    invariant leaders.size <= count and leaders.size <= entries.size
+    invariant _rest.entries() == entries[leaders.size..]
+    invariant every at, leader in leaders { leader == entries[at].key }
+
     if leaders.size == count { break }
     leaders.push(entry.key)
   }
