@@ -49,6 +49,12 @@ pub Urgency is Ordered
 
 pub fn Job.urgency(self) -> Urgency { Urgency { negated_priority: -Int(@priority), job: @id } }
 
+pub spec fn is_in_order(line: [Urgency]) -> Bool {
+  every later in 0..line.size {
+    every earlier in 0..later { line[earlier] < line[later] }
+  }
+}
+
 // The higher priority is the more urgent, and of two equal ones, the job submitted first.
 pub proof fn urgency_goes_by_priority(a: Job, b: Job) {
   claim a.urgency().job == a.id

@@ -8,7 +8,7 @@
 // A change travels the same way. A worker that hears a newer version of a job that has left sends
 // its last handoff again, with that version in it.
 import sorted
-import ./jobs { Job, JobId, Urgency, WorkerId, newest }
+import ./jobs { Job, JobId, Urgency, WorkerId, is_in_order, newest }
 
 // Where a job is, as far as this worker knows.
 pub type Place =
@@ -135,7 +135,7 @@ pub fn Ledger.has_waiting(self) -> Bool {
 // Whether these are the `count` most urgent waiting jobs in order, or all of them if fewer wait.
 pub spec fn Ledger.is_led_by(self, leaders: [Urgency], count: Int) -> Bool {
   leaders.size <= count
-    and (every at in 1..leaders.size { leaders[at - 1] < leaders[at] })
+    and is_in_order(leaders)
     and (every leader in leaders {
       @records.get(leader.job) is some(record)
         and record.place is :waiting

@@ -5,12 +5,14 @@
 // request only puts the balancing off. Only handoffs are sent again.
 import random
 import ./dealing { Depth, deal }
-import ./jobs { Job, JobId, Tick, Ticks, Urgency, WorkerId }
+import ./jobs { Job, JobId, Tick, Ticks, Urgency, WorkerId, is_in_order }
 import ./ledger { Handoff, Ledger, Receipt }
 
 pub type Message = summary(Summary) | request(List<JobId>) | handoff(Handoff) | receipt(Receipt)
 
-pub data Summary { made_at: Tick, leading: List<Urgency> }
+pub type Summary { pub readonly made_at: Tick, pub readonly leading: List<Urgency> }
+  claim is_in_order(@leading)
+
 pub data Envelope { from: WorkerId, to: WorkerId, message: Message }
 
 pub data Policy {
