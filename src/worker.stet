@@ -24,42 +24,93 @@ pub data Policy {
 
 data Retry { due: Tick, handoff: Handoff }
 
-// A crash loses every field that has a default.
+// What a worker has to send, now and again later. It's apart from Worker, whose claims don't hold
+// between a write to the ledger and the handoff that has to follow it.
+type Mail { retry_after: Size, outbox: List<Envelope> = [], retries: Deque<Retry> = Deque() }
+  // Each retry waits equally long, so they're in order.
+  claim every later, retry in @retries.items() {
+    every earlier in 0..later { @retries.items()[earlier].due <= retry.due }
+  }
+
+// A crash loses the mail, and every field that has a default.
 pub type Worker {
   pub readonly ledger: Ledger,
   policy: Policy,
   rng: random.Rng,
+  mail: Mail,
   next_summary: Tick = 0,
   newest_summaries: Map<WorkerId, Tick> = Map(),
-  retries: Deque<Retry> = Deque(),  // Each waits equally long, so they're in order.
-  outbox: List<Envelope> = [],
+}
+  // Every handoff that's still owed has a retry waiting.
+  claim every id, record in @ledger.records {
+    if record.place is :sending(_) { @mail.will_retry(@ledger, id) }
+  }
+
+  // A handoff is sent as soon as it's owed.
+  claim every method {
+    every handoff: Handoff {
+      if @ledger.owes(handoff) and not (old @ledger).owes(handoff) { @mail.is_sending(handoff) }
+    }
+  }
+
+  // A retry is never put off, and a message is never taken back.
+  claim every method except [restart, run_timers] {
+    (old @mail).retries.items().is_prefix_of(@mail.retries.items())
+  }
+  claim every method except [restart, take_outbox] { (old @mail).outbox.is_prefix_of(@mail.outbox) }
+
+spec fn Mail.is_sending(self, handoff: Handoff) -> Bool {
+  @outbox.has(Envelope { from: handoff.from, to: handoff.to, message: :handoff(handoff) })
+}
+
+spec fn Mail.will_retry(self, ledger: Ledger, id: JobId) -> Bool {
+  any retry in @retries.items() { retry.handoff.job.id == id and ledger.owes(retry.handoff) }
 }
 
 pub fn Worker.new(id: WorkerId, policy: Policy, rng: random.Rng) -> Worker {
-  Worker { ledger: Ledger.new(id), policy, rng }
+  Worker { ledger: Ledger.new(id), policy, rng, mail: Mail { retry_after: policy.retry_after } }
 }
 
 // Starts again after a crash, from what's on disk.
 pub fn Worker.restart(edit self, now: Tick) {
-  disk = replace(edit @ledger, Ledger.new(@ledger.worker))
-  self = Worker { ledger: disk, policy: @policy, rng: @rng }
-  @ledger.recover()
-  for handoff in @ledger.records.filter_map((id, _) => @ledger.unconfirmed(id)) {
-    @send_handoff(handoff, now)
+  claim every handoff: Handoff {
+    if @ledger.owes(handoff) { @mail.is_sending(handoff) }
   }
+
+  var disk = replace(edit @ledger, Ledger.new(@ledger.worker))
+  disk.recover()
+
+  var mail = Mail { retry_after: @policy.retry_after }
+  for id, _ in disk.records {
+    invariant every done, record in disk.records {
+      if not _rest.has(done) and record.place is :sending(_) { mail.will_retry(disk, done) }
+    }
+
+    invariant every handoff: Handoff {
+      if disk.owes(handoff) and not _rest.has(handoff.job.id) { mail.is_sending(handoff) }
+    }
+
+    if disk.unconfirmed(id) is some(handoff) { mail.send_handoff(handoff, now) }
+  }
+
+  self = Worker { ledger: disk, policy: @policy, rng: @rng, mail }
 }
 
 pub fn Worker.start(edit self) -> Job? { @ledger.start() }
 
 pub fn Worker.finish(edit self) { @ledger.finish() }
 
-pub fn Worker.take_outbox(edit self) -> List<Envelope> { replace(edit @outbox, []) }
+pub fn Worker.take_outbox(edit self) -> List<Envelope> {
+  claim result == (old @mail).outbox and @mail.outbox.is_empty()
+
+  replace(edit @mail.outbox, [])
+}
 
 // Takes in a new job, or a change to one that was submitted here.
 pub fn Worker.submit(edit self, job: Job, now: Tick) {
   owed = @ledger.unconfirmed(job.id)
   @ledger.submit(job)
-  @forward_news(job.id, owed, now)
+  @mail.forward_news(owed, @ledger.unconfirmed(job.id), now)
 }
 
 pub fn Worker.receive(edit self, envelope: Envelope, now: Tick) {
@@ -69,8 +120,8 @@ pub fn Worker.receive(edit self, envelope: Envelope, now: Tick) {
     :handoff(handoff) => {
       owed = @ledger.unconfirmed(handoff.job.id)
       receipt = @ledger.receive(handoff)
-      @send(handoff.from, :receipt(receipt))
-      @forward_news(handoff.job.id, owed, now)
+      @mail.send(@ledger.worker, handoff.from, :receipt(receipt))
+      @mail.forward_news(owed, @ledger.unconfirmed(handoff.job.id), now)
     }
     :receipt(receipt) => @ledger.confirm(receipt)
   }
@@ -78,23 +129,44 @@ pub fn Worker.receive(edit self, envelope: Envelope, now: Tick) {
 
 // Returns when `run_timers` next has something to do, which may be now or earlier.
 pub fn Worker.next_timer(self) -> Tick? {
-  retry = @retries.first()?.due
+  claim every retry in @mail.retries.items() { result is some(due) and due <= retry.due }
+
+  retry = @mail.retries.first()?.due
   if not @wants_exchange() { return retry }
   min(@next_summary, retry else @next_summary)
 }
 
 // Call this after `start`, so that a summary only ever comes from a busy worker.
 pub fn Worker.run_timers(edit self, now: Tick) {
-  while @retries.first() is some(retry) and retry.due <= now {
+  // A handoff that's still owed is sent again if its retry is due, and otherwise keeps that retry.
+  claim every retry in (old @mail).retries.items() {
+    if @ledger.owes(retry.handoff) {
+      if retry.due <= now {
+        @mail.is_sending(retry.handoff)
+      } else {
+        @mail.retries.items().has(retry)
+      }
+    }
+  }
+
+  while @mail.retries.first() is some(retry) and retry.due <= now {
+    invariant every earlier in (old @mail).retries.items() {
+      if @ledger.owes(earlier.handoff) {
+        @mail.retries.items().has(earlier)
+          or (earlier.due <= now and @mail.is_sending(earlier.handoff))
+      }
+    }
+
     handoff = retry.handoff
-    _ = @retries.pop_front()
-    if @ledger.unconfirmed(handoff.job.id) == handoff { @send_handoff(handoff, now) }
+    _ = @mail.retries.pop_front()
+    if @ledger.unconfirmed(handoff.job.id) == handoff { @mail.send_handoff(handoff, now) }
   }
 
   if @wants_exchange() and @next_summary <= now and @policy.period is some(period) {
     @next_summary = now + period
     peer = (@ledger.worker + @rng.between(1, @policy.worker_count - 1)) % @policy.worker_count
-    @send(peer, :summary(Summary { made_at: now, leading: @ledger.leading(@policy.depth) }))
+    summary = Summary { made_at: now, leading: @ledger.leading(@policy.depth) }
+    @mail.send(@ledger.worker, peer, :summary(summary))
   }
 }
 
@@ -110,26 +182,28 @@ fn Worker.answer(edit self, summary: Summary, peer: WorkerId, now: Tick) {
   is_idle = @ledger.running is none and not @ledger.has_waiting()
   moves = deal(@ledger.leading(@policy.depth), summary.leading, @policy.depth, is_idle)
   @hand_over(moves.give, peer, now)
-  if not moves.ask_for.is_empty() { @send(peer, :request(moves.ask_for)) }
+  if not moves.ask_for.is_empty() { @mail.send(@ledger.worker, peer, :request(moves.ask_for)) }
 }
 
 // Gives away those of the jobs that are still waiting here.
 fn Worker.hand_over(edit self, ids: [JobId], peer: WorkerId, now: Tick) {
   for id in ids {
-    if @ledger.hand_over(id, peer) is some(handoff) { @send_handoff(handoff, now) }
+    if @ledger.hand_over(id, peer) is some(handoff) { @mail.send_handoff(handoff, now) }
   }
 }
 
-// Sends a change on after a job that has left. `owed` is the handoff that was already being sent.
-fn Worker.forward_news(edit self, id: JobId, owed: Handoff?, now: Tick) {
-  if @ledger.unconfirmed(id) is some(handoff) and owed != handoff { @send_handoff(handoff, now) }
+// Sends a change on after a job that has left, given what was owed of it before and what is now.
+fn Mail.forward_news(edit self, before: Handoff?, after: Handoff?, now: Tick) {
+  if after is some(handoff) and before != handoff { @send_handoff(handoff, now) }
 }
 
-fn Worker.send_handoff(edit self, handoff: Handoff, now: Tick) {
-  @send(handoff.to, :handoff(handoff))
-  @retries.push_back(Retry { due: now + @policy.retry_after, handoff })
+fn Mail.send_handoff(edit self, handoff: Handoff, now: Tick) {
+  due = now + @retry_after
+  if @retries.last() is some(last) and last.due > due { panic("time never goes back") }
+  @send(handoff.from, handoff.to, :handoff(handoff))
+  @retries.push_back(Retry { due, handoff })
 }
 
-fn Worker.send(edit self, to: WorkerId, take message: Message) {
-  @outbox.push(Envelope { from: @ledger.worker, to, message })
+fn Mail.send(edit self, from: WorkerId, to: WorkerId, take message: Message) {
+  @outbox.push(Envelope { from, to, message })
 }

@@ -18,7 +18,7 @@ fn Worker.receive_all(edit self, envelopes: [Envelope]) {
 
 // Passes messages to and fro until neither has any more.
 fn talk(edit ann: Worker, edit bo: Worker) {
-  while not (ann.outbox.is_empty() and bo.outbox.is_empty()) {
+  while not (ann.mail.outbox.is_empty() and bo.mail.outbox.is_empty()) {
     bo.receive_all(ann.take_outbox())
     ann.receive_all(bo.take_outbox())
   }
@@ -69,7 +69,7 @@ test "a handoff is sent again until its receipt comes" {
   ann.run_timers(5)
   expect ann.take_outbox() == [] and ann.next_timer() == 6
   ann.run_timers(6)
-  expect ann.outbox == handoff
+  expect ann.mail.outbox == handoff
 
   talk(edit ann, edit bo)
   ann.run_timers(12)
