@@ -6,7 +6,7 @@
 import random
 import ./dealing { Depth, deal }
 import ./jobs { Job, JobId, Tick, Ticks, Urgency, WorkerId, is_in_order }
-import ./ledger { Handoff, Ledger, Receipt }
+import ./ledger { Handoff, Ledger, Receipt, Record }
 
 pub type Message = summary(Summary) | request(List<JobId>) | handoff(Handoff) | receipt(Receipt)
 
@@ -59,12 +59,41 @@ pub type Worker {
   }
   claim every method except [restart, take_outbox] { (old @mail).outbox.is_prefix_of(@mail.outbox) }
 
+  // A summary lists the worker's most urgent waiting jobs, in order.
+  claim every method {
+    every envelope in @mail.outbox {
+      if envelope.message is :summary(summary) and not (old @mail).outbox.has(envelope) {
+        @ledger.is_led_by(summary.leading, @policy.depth)
+      }
+    }
+  }
+
 spec fn Mail.is_sending(self, handoff: Handoff) -> Bool {
   @outbox.has(Envelope { from: handoff.from, to: handoff.to, message: :handoff(handoff) })
 }
 
 spec fn Mail.will_retry(self, ledger: Ledger, id: JobId) -> Bool {
   any retry in @retries.items() { retry.handoff.job.id == id and ledger.owes(retry.handoff) }
+}
+
+// Whether just those of the jobs that were waiting have been given to the peer.
+spec fn has_given(after: Ledger, before: Ledger, ids: [JobId], peer: WorkerId) -> Bool {
+  every id: JobId {
+    after.records.get(id)
+      == if ids.has(id) and before.records.get(id) is some(record) and record.place is :waiting {
+        Record { ..record, place: :sending(peer) }
+      } else {
+        before.records.get(id)
+      }
+  }
+}
+
+spec fn Worker.has_waiting(self) -> Bool {
+  any _, record in @ledger.records { record.place is :waiting }
+}
+
+spec fn Worker.has_work_to_share(self) -> Bool {
+  @policy.period is not none and @policy.worker_count > 1 and @has_waiting()
 }
 
 pub fn Worker.new(id: WorkerId, policy: Policy, rng: random.Rng) -> Worker {
@@ -114,6 +143,24 @@ pub fn Worker.submit(edit self, job: Job, now: Tick) {
 }
 
 pub fn Worker.receive(edit self, envelope: Envelope, now: Tick) {
+  spec peer = envelope.from
+
+  // It deals once against each summary, gives the peer its share, and asks for its own.
+  claim if envelope.message is :summary(summary) {
+    if (old @newest_summaries).get(peer) is some(newest) and summary.made_at <= newest {
+      identical(self, old self)
+    } else {
+      is_idle = (old @ledger).running is none and not (old self).has_waiting()
+      moves = deal((old @ledger).leading(@policy.depth), summary.leading, @policy.depth, is_idle)
+      request = Envelope { from: @ledger.worker, to: peer, message: :request(moves.ask_for) }
+      has_given(@ledger, old @ledger, moves.give, peer)
+        and (moves.ask_for.is_empty() or @mail.outbox.has(request))
+        and @newest_summaries.get(peer) == summary.made_at
+    }
+  }
+
+  claim if envelope.message is :request(ids) { has_given(@ledger, old @ledger, ids, peer) }
+
   match envelope.message {
     :summary(summary) => @answer(summary, envelope.from, now)
     :request(ids) => @hand_over(ids, envelope.from, now)
@@ -130,6 +177,7 @@ pub fn Worker.receive(edit self, envelope: Envelope, now: Tick) {
 // Returns when `run_timers` next has something to do, which may be now or earlier.
 pub fn Worker.next_timer(self) -> Tick? {
   claim every retry in @mail.retries.items() { result is some(due) and due <= retry.due }
+  claim if @has_work_to_share() { result is some(due) and due <= @next_summary }
 
   retry = @mail.retries.first()?.due
   if not @wants_exchange() { return retry }
@@ -147,6 +195,21 @@ pub fn Worker.run_timers(edit self, now: Tick) {
         @mail.retries.items().has(retry)
       }
     }
+  }
+
+  // When a summary is due, one goes to another worker, and the next is due a period later.
+  claim if @has_work_to_share() and old @next_summary <= now {
+    @mail.outbox.last() is some(envelope)
+      and envelope.message is :summary(summary)
+      and summary.made_at == now
+      and @ledger.is_led_by(summary.leading, @policy.depth)
+      and envelope.from == @ledger.worker
+      and envelope.to != @ledger.worker
+      and envelope.to < @policy.worker_count
+      and @policy.period is some(period)
+      and @next_summary == now + period
+  } else {
+    @next_summary == old @next_summary
   }
 
   while @mail.retries.first() is some(retry) and retry.due <= now {
@@ -187,7 +250,11 @@ fn Worker.answer(edit self, summary: Summary, peer: WorkerId, now: Tick) {
 
 // Gives away those of the jobs that are still waiting here.
 fn Worker.hand_over(edit self, ids: [JobId], peer: WorkerId, now: Tick) {
-  for id in ids {
+  claim has_given(@ledger, old @ledger, ids, peer)
+
+  for at, id in ids {
+    invariant has_given(@ledger, old @ledger, ids[..at], peer)
+
     if @ledger.hand_over(id, peer) is some(handoff) { @mail.send_handoff(handoff, now) }
   }
 }
