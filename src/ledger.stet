@@ -58,33 +58,32 @@ pub type Ledger {
       and record.job.urgency() == entry.key
   }
 
-  // No record is forgotten, no version is replaced by an older one, and an ended job stays ended.
-  claim every method {
-    every id, before in old @records { @records.get(id) is some(after) and is_later(after, before) }
-  }
+  claim every method { follows(self, old self) }
 
   // A worker makes up no job and no version. These two keep only the one that they're given.
-  claim every method except [submit, receive] {
-    every id, after in @records { (old @records).get(id)?.job == after.job }
-  }
+  claim every method except [submit, receive] { has_same_jobs(self, old self) }
 
-  // A job ends only by running, or by being canceled.
-  claim every method {
-    every id, after in @records {
-      if after.place is :finished { (old @records).get(id)?.place is some(:running | :finished) }
+// Whether no record is forgotten, no version is replaced by an older one, an ended job stays ended,
+// and a job ends only by running or by being canceled.
+pub spec fn follows(after: Ledger, before: Ledger) -> Bool {
+  after.worker == before.worker
+    and (every id, earlier in before.records {
+      after.records.get(id) is some(record) and is_later(record, earlier)
+    })
+    and every id, record in after.records {
+      place = before.records.get(id)?.place
+      (if record.place is :finished { place is some(:running | :finished) })
+        and if record.place is :dropped { record.job.is_canceled or place == :dropped }
     }
-  }
-  claim every method {
-    every id, after in @records {
-      if after.place is :dropped {
-        after.job.is_canceled or (old @records).get(id)?.place == :dropped
-      }
-    }
-  }
+}
 
 spec fn is_later(after: Record, before: Record) -> Bool {
   (after.job == before.job or after.job.version > before.job.version)
     and if before.place is :finished | :dropped { after.place == before.place }
+}
+
+pub spec fn has_same_jobs(after: Ledger, before: Ledger) -> Bool {
+  every id, record in after.records { before.records.get(id)?.job == record.job }
 }
 
 // Whether the only change is to this job, of which the newer version was kept.
@@ -99,7 +98,7 @@ spec fn newer_of(known: Job?, heard: Job) -> Job {
 }
 
 // Whether the only change to the records is that this job is now in that place.
-spec fn has_placed(after: Ledger, before: Ledger, id: JobId, place: Place) -> Bool {
+pub spec fn has_placed(after: Ledger, before: Ledger, id: JobId, place: Place) -> Bool {
   before.records.get(id) is some(record)
     and after.records.get(id) == Record { ..record, place }
     and keeps_others(after, before, id)
@@ -225,29 +224,32 @@ pub fn Ledger.confirm(edit self, receipt: Receipt) {
   store(edit @records, edit @queue, Record { ..@records[handoff.job.id], place: :sent(handoff.to) })
 }
 
-// Starts the most urgent waiting job, unless there's none or a job is already running.
-pub fn Ledger.start(edit self) -> Job? {
-  claim (result is not none)
-    == (old @running is none and any _, record in old @records { record.place is :waiting })
-  claim if result is some(job) {
-    (old @records).get(job.id) is some(record) and record.place is :waiting and record.job == job
-  }
+// Whether the most urgent waiting job was started, or else there was none or one was running.
+pub spec fn has_started(after: Ledger, before: Ledger, started: Job?) -> Bool {
+  job = started
+    else return identical(after, before)
+      and (before.running is not none
+        or every _, record in before.records { record.place is not :waiting })
 
-  claim if result is some(job) {
-    every _, other in old @records {
-      if other.place is :waiting {
-        other.job.priority < job.priority
-          or (other.job.priority == job.priority and other.job.id >= job.id)
-      }
+  is_most_urgent = every _, other in before.records {
+    if other.place is :waiting {
+      other.job.priority < job.priority
+        or (other.job.priority == job.priority and other.job.id >= job.id)
     }
   }
 
-  claim if result is some(job) { not job.is_canceled and @running == job.id }
-  claim if result is some(job) {
-    has_placed(self, old self, job.id, :running)
-  } else {
-    identical(self, old self)
-  }
+  before.running is none
+    and before.records.get(job.id) is some(record)
+    and record.place is :waiting
+    and record.job == job
+    and is_most_urgent
+    and not job.is_canceled
+    and after.running == job.id
+    and has_placed(after, before, job.id, :running)
+}
+
+pub fn Ledger.start(edit self) -> Job? {
+  claim has_started(self, old self, result)
 
   if @running is not none { return none }
   id = (try @queue.first()).key.job
@@ -265,14 +267,16 @@ pub fn Ledger.finish(edit self) {
   @running = none
 }
 
+pub spec fn has_recovered(after: Ledger, before: Ledger) -> Bool {
+  id = before.running else return identical(after, before)
+  is_canceled = before.records.get(id)?.job.is_canceled == true
+  after.running is none
+    and has_placed(after, before, id, if is_canceled { :dropped } else { :waiting })
+}
+
 // Puts the job that a crash interrupted, if there is one, back in the queue.
 pub fn Ledger.recover(edit self) {
-  claim @running is none
-  claim if old @running is some(id) {
-    has_placed(self, old self, id, if @records[id].job.is_canceled { :dropped } else { :waiting })
-  } else {
-    identical(self, old self)
-  }
+  claim has_recovered(self, old self)
 
   id = @running else return
   record = @records[id]

@@ -6,7 +6,10 @@
 import random
 import ./dealing { Depth, deal }
 import ./jobs { Job, JobId, Tick, Ticks, Urgency, WorkerId, is_in_order }
-import ./ledger { Handoff, Ledger, Receipt, Record }
+import ./ledger {
+  Handoff, Ledger, Receipt, Record, follows, has_heard, has_placed, has_recovered, has_same_jobs,
+  has_started,
+}
 
 pub type Message = summary(Summary) | request(List<JobId>) | handoff(Handoff) | receipt(Receipt)
 
@@ -41,6 +44,10 @@ pub type Worker {
   next_summary: Tick = 0,
   newest_summaries: Map<WorkerId, Tick> = Map(),
 }
+  // The ledger's own rules hold here too, where code could put another ledger in its place.
+  claim every method { follows(@ledger, old @ledger) and @policy == old @policy }
+  claim every method except [submit, receive] { has_same_jobs(@ledger, old @ledger) }
+
   // Every handoff that's still owed has a retry waiting.
   claim every id, record in @ledger.records {
     if record.place is :sending(_) { @mail.will_retry(@ledger, id) }
@@ -97,11 +104,14 @@ spec fn Worker.has_work_to_share(self) -> Bool {
 }
 
 pub fn Worker.new(id: WorkerId, policy: Policy, rng: random.Rng) -> Worker {
+  claim result.ledger.worker == id and result.ledger.records.is_empty() and result.policy == policy
+
   Worker { ledger: Ledger.new(id), policy, rng, mail: Mail { retry_after: policy.retry_after } }
 }
 
 // Starts again after a crash, from what's on disk.
 pub fn Worker.restart(edit self, now: Tick) {
+  claim has_recovered(@ledger, old @ledger)
   claim every handoff: Handoff {
     if @ledger.owes(handoff) { @mail.is_sending(handoff) }
   }
@@ -125,9 +135,17 @@ pub fn Worker.restart(edit self, now: Tick) {
   self = Worker { ledger: disk, policy: @policy, rng: @rng, mail }
 }
 
-pub fn Worker.start(edit self) -> Job? { @ledger.start() }
+pub fn Worker.start(edit self) -> Job? {
+  claim has_started(@ledger, old @ledger, result)
 
-pub fn Worker.finish(edit self) { @ledger.finish() }
+  @ledger.start()
+}
+
+pub fn Worker.finish(edit self) {
+  claim (old @ledger).running is some(id) and has_placed(@ledger, old @ledger, id, :finished)
+
+  @ledger.finish()
+}
 
 pub fn Worker.take_outbox(edit self) -> List<Envelope> {
   claim result == (old @mail).outbox and @mail.outbox.is_empty()
@@ -137,6 +155,8 @@ pub fn Worker.take_outbox(edit self) -> List<Envelope> {
 
 // Takes in a new job, or a change to one that was submitted here.
 pub fn Worker.submit(edit self, job: Job, now: Tick) {
+  claim has_heard(@ledger, old @ledger, job)
+
   owed = @ledger.unconfirmed(job.id)
   @ledger.submit(job)
   @mail.forward_news(owed, @ledger.unconfirmed(job.id), now)
@@ -160,6 +180,17 @@ pub fn Worker.receive(edit self, envelope: Envelope, now: Tick) {
   }
 
   claim if envelope.message is :request(ids) { has_given(@ledger, old @ledger, ids, peer) }
+
+  // It takes in every handoff and says so, and a receipt settles the handoff that it's for.
+  claim if envelope.message is :handoff(handoff) {
+    has_heard(@ledger, old @ledger, handoff.job) and any reply in @mail.outbox {
+      reply.to == handoff.from and reply.message is :receipt(receipt) and receipt.handoff == handoff
+    }
+  }
+
+  claim if envelope.message is :receipt(receipt) {
+    has_same_jobs(@ledger, old @ledger) and not @ledger.owes(receipt.handoff)
+  }
 
   match envelope.message {
     :summary(summary) => @answer(summary, envelope.from, now)
