@@ -1,23 +1,24 @@
-// The proof that the ledgers' rules are safe together. The command never runs this.
+// The proof that the workers' rules are safe together. The command never runs this.
 //
-// A Cluster is any number of real ledgers, with a method for each thing that can happen to one.
+// A Cluster is any number of real workers, with a method for each thing that can happen to one.
 // Its network keeps every message for ever, and may deliver each at any time, as often as it likes
 // or never. The claims are about one job, `watched`, which may be any of them.
-import ./jobs { Change, Job, JobId, WorkerId }
-import ./ledger { Handoff, Ledger, Receipt, Record }
+import random
+import ./jobs { Change, Job, JobId, Tick, WorkerId }
+import ./ledger { Ledger, Record }
+import ./worker { Envelope, Policy, Worker }
 
 pub type Cluster {
-  ledgers: List<Ledger>,
-  handoffs: List<Handoff>,
-  receipts: List<Receipt>,
+  workers: List<Worker>,
+  network: List<Envelope>,
   watched: JobId,
   // Each version of the job that its submitter has made.
   versions: List<Job>,
   // The worker that the job is submitted to, and then each that it's given to.
   route: List<WorkerId>,
 }
-  claim every worker, ledger in @ledgers { ledger.worker == worker }
-  claim @route.size >= 1 and every worker in @route { worker < @ledgers.size }
+  claim every id, worker in @workers { worker.ledger.worker == id }
+  claim @route.size >= 1 and every id in @route { id < @workers.size }
 
   // The versions are numbered in order, and none follows a cancel.
   claim @versions.size >= 1
@@ -27,47 +28,62 @@ pub type Cluster {
       and if job.is_canceled { number == @versions.size - 1 }
   }
 
-  // Records and handoffs hold only the submitter's versions, and only a cancel drops the job.
-  claim every ledger in @ledgers {
-    if ledger.records.get(@watched) is some(record) {
+  // Records hold only the submitter's versions, and only a cancel drops the job.
+  claim every worker in @workers {
+    if worker.ledger.records.get(@watched) is some(record) {
       is_one_of(record.job, @versions) and if record.place is :dropped { record.job.is_canceled }
     }
   }
-  claim every handoff in @handoffs {
-    if handoff.job.id == @watched { is_one_of(handoff.job, @versions) }
-  }
 
-  // Records and handoffs all agree with the one route.
-  claim every worker, ledger in @ledgers {
-    if ledger.records.get(@watched) is some(record) { is_on_route(record, worker, @route) }
-  }
-  claim every handoff in @handoffs {
-    if handoff.job.id == @watched {
-      handoff.moves < @route.size and @route[handoff.moves] == handoff.to
-    }
+  // Records all agree with the one route.
+  claim every id, worker in @workers {
+    if worker.ledger.records.get(@watched) is some(record) { is_on_route(record, id, @route) }
   }
 
   // The job has reached every stop but perhaps the last, and whatever was confirmed has arrived.
   claim every moves in 0..@route.size - 1 {
-    has_reached(@ledgers[@route[moves]], @watched, moves, 0)
+    has_reached(@workers[@route[moves]].ledger, @watched, moves, 0)
   }
-  claim every receipt in @receipts {
-    if receipt.handoff.job.id == @watched {
-      receipt.handoff.to < @ledgers.size
+  claim every worker in @workers {
+    if worker.ledger.records.get(@watched) is some(record) and record.place is :sent(to) {
+      to < @workers.size
+        and has_reached(@workers[to].ledger, @watched, record.moves + 1, record.job.version)
+    }
+  }
+
+  // What a message says of the job is true, and stays true however long it's delayed.
+  claim every envelope in @network { is_true(envelope, @workers, @watched, @versions, @route) }
+  claim every worker in @workers {
+    every envelope in worker.outbox() { is_true(envelope, @workers, @watched, @versions, @route) }
+  }
+
+spec fn is_true(
+  envelope: Envelope,
+  workers: [Worker],
+  watched: JobId,
+  versions: [Job],
+  route: [WorkerId],
+) -> Bool {
+  match envelope.message {
+    :summary(_) | :request(_) => true
+    :handoff(handoff) => if handoff.job.id == watched {
+      is_one_of(handoff.job, versions) and route.get(handoff.moves) == handoff.to
+    } else {
+      true
+    }
+    :receipt(receipt) => if receipt.handoff.job.id == watched {
+      receipt.handoff.to < workers.size
         and has_reached(
-          @ledgers[receipt.handoff.to],
-          @watched,
+          workers[receipt.handoff.to].ledger,
+          watched,
           receipt.handoff.moves,
           receipt.handoff.job.version,
         )
+    } else {
+      true
     }
   }
-  claim every ledger in @ledgers {
-    if ledger.records.get(@watched) is some(record) and record.place is :sent(to) {
-      to < @ledgers.size
-        and has_reached(@ledgers[to], @watched, record.moves + 1, record.job.version)
-    }
-  }
+}
 
 spec fn is_one_of(job: Job, versions: [Job]) -> Bool { versions.get(job.version) == job }
 
@@ -93,11 +109,11 @@ spec fn is_sending(ledger: Ledger, id: JobId) -> Bool {
 
 spec fn Cluster.newest(self) -> Job { @versions[@versions.size - 1] }
 
-pub fn Cluster.new(worker_count: Size, job: Job, home: WorkerId) -> Cluster {
-  require home < worker_count, job.version == 0
+pub fn Cluster.new(policy: Policy, seeds: [Int], job: Job, home: WorkerId) -> Cluster {
+  require home < seeds.size, job.version == 0
 
-  ledgers = List.filled_by(worker_count, worker => Ledger.new(worker))
-  Cluster { ledgers, handoffs: [], receipts: [], watched: job.id, versions: [job], route: [home] }
+  workers = List.filled_by(seeds.size, id => Worker.new(id, policy, random.new(seeds[id])))
+  Cluster { workers, network: [], watched: job.id, versions: [job], route: [home] }
 }
 
 // The submitter makes a new version, unless it has canceled the job.
@@ -107,72 +123,71 @@ pub fn Cluster.change(edit self, change: Change) {
 }
 
 // Every version goes to the same worker, though they may arrive late, twice or out of order.
-pub fn Cluster.submit(edit self, version: Size) {
+pub fn Cluster.submit(edit self, version: Size, now: Tick) {
   require version < @versions.size
 
   claim if version == @versions.size - 1 {
-    @ledgers[@route[0]].records.get(@watched)?.job == @newest()
+    @workers[@route[0]].ledger.records.get(@watched)?.job == @newest()
   }
 
-  @ledgers[@route[0]].submit(@versions[version])
+  @workers[@route[0]].submit(@versions[version], now)
 }
 
-pub fn Cluster.submit_another(edit self, worker: WorkerId, job: Job) {
-  require worker < @ledgers.size, job.id != @watched
+pub fn Cluster.submit_another(edit self, id: WorkerId, job: Job, now: Tick) {
+  require id < @workers.size, job.id != @watched
 
-  @ledgers[worker].submit(job)
+  @workers[id].submit(job, now)
 }
 
-pub fn Cluster.hand_over(edit self, from: WorkerId, id: JobId, to: WorkerId) {
-  require from < @ledgers.size, to < @ledgers.size
+pub fn Cluster.send(edit self, id: WorkerId) {
+  require id < @workers.size
 
-  handoff = @ledgers[from].hand_over(id, to) else return
-  if id == @watched { @route.push(to) }
-  @handoffs.push(handoff)
+  @network.append(@workers[id].take_outbox())
 }
 
-pub fn Cluster.send_again(edit self, from: WorkerId, id: JobId) {
-  require from < @ledgers.size
+pub fn Cluster.deliver(edit self, index: Size, now: Tick) {
+  require index < @network.size,
+    @network[index].from < @workers.size,
+    @network[index].to < @workers.size
 
-  if @ledgers[from].unconfirmed(id) is some(handoff) { @handoffs.push(handoff) }
+  envelope = @network[index]
+  was_waiting = @workers[envelope.to].ledger.records.get(@watched)?.place == :waiting
+  @workers[envelope.to].receive(envelope, now)
+  if was_waiting
+      and @workers[envelope.to].ledger.records.get(@watched)?.place is some(:sending(to)) {
+    @route.push(to)
+  }
 }
 
-pub fn Cluster.deliver_handoff(edit self, index: Size) {
-  require index < @handoffs.size
+pub fn Cluster.run_timers(edit self, id: WorkerId, now: Tick) {
+  require id < @workers.size
 
-  handoff = @handoffs[index]
-  @receipts.push(@ledgers[handoff.to].receive(handoff))
+  @workers[id].run_timers(now)
 }
 
-pub fn Cluster.deliver_receipt(edit self, worker: WorkerId, index: Size) {
-  require worker < @ledgers.size, index < @receipts.size
+pub fn Cluster.start(edit self, id: WorkerId) {
+  require id < @workers.size
 
-  @ledgers[worker].confirm(@receipts[index])
+  _ = @workers[id].start()
 }
 
-pub fn Cluster.start(edit self, worker: WorkerId) {
-  require worker < @ledgers.size
+pub fn Cluster.finish(edit self, id: WorkerId) {
+  require id < @workers.size
 
-  _ = @ledgers[worker].start()
+  if @workers[id].ledger.running is not none { @workers[id].finish() }
 }
 
-pub fn Cluster.finish(edit self, worker: WorkerId) {
-  require worker < @ledgers.size
+pub fn Cluster.restart(edit self, id: WorkerId, now: Tick) {
+  require id < @workers.size
 
-  if @ledgers[worker].running is not none { @ledgers[worker].finish() }
-}
-
-pub fn Cluster.restart(edit self, worker: WorkerId) {
-  require worker < @ledgers.size
-
-  @ledgers[worker].recover()
+  @workers[id].restart(now)
 }
 
 pub proof fn no_job_has_two_owners(cluster: Cluster) {
-  claim every one in cluster.ledgers {
-    every other in cluster.ledgers {
-      if holds(one, cluster.watched) and holds(other, cluster.watched) {
-        one.worker == other.worker
+  claim every one in cluster.workers {
+    every other in cluster.workers {
+      if holds(one.ledger, cluster.watched) and holds(other.ledger, cluster.watched) {
+        one.ledger.worker == other.ledger.worker
       }
     }
   }
@@ -182,28 +197,32 @@ pub proof fn no_job_has_two_owners(cluster: Cluster) {
 pub proof fn no_job_is_lost(cluster: Cluster) {
   spec last = cluster.route.size - 1
 
-  require cluster.ledgers[cluster.route[0]].records.has(cluster.watched)
+  require cluster.workers[cluster.route[0]].ledger.records.has(cluster.watched)
 
-  claim holds(cluster.ledgers[cluster.route[last]], cluster.watched)
+  claim holds(cluster.workers[cluster.route[last]].ledger, cluster.watched)
     or (last >= 1
-      and cluster.ledgers[cluster.route[last - 1]].records.get(cluster.watched) is some(record)
+      and cluster.workers[cluster.route[last - 1]].ledger.records.get(cluster.watched)
+        is some(record)
       and record.moves + 1 == last
       and record.place == :sending(cluster.route[last]))
 }
 
 pub proof fn only_its_submitter_cancels_a_job(cluster: Cluster) {
-  claim every ledger in cluster.ledgers {
-    if ledger.records.get(cluster.watched)?.place == :dropped { cluster.newest().is_canceled }
+  claim every worker in cluster.workers {
+    if worker.ledger.records.get(cluster.watched)?.place == :dropped {
+      cluster.newest().is_canceled
+    }
   }
 }
 
 // Once the submitter's newest version has been taken in and nobody has a handoff of the job left to
 // send, its owner has that very version, with its priority and its cancel.
 pub proof fn the_owner_has_what_was_submitted(cluster: Cluster) {
-  require cluster.ledgers[cluster.route[0]].records.get(cluster.watched)?.job == cluster.newest()
-  require every ledger in cluster.ledgers { not is_sending(ledger, cluster.watched) }
+  require cluster.workers[cluster.route[0]].ledger.records.get(cluster.watched)?.job
+    == cluster.newest()
+  require every worker in cluster.workers { not is_sending(worker.ledger, cluster.watched) }
 
-  spec owner = cluster.ledgers[cluster.route[cluster.route.size - 1]]
+  spec owner = cluster.workers[cluster.route[cluster.route.size - 1]].ledger
   claim holds(owner, cluster.watched)
     and owner.records.get(cluster.watched)?.job == cluster.newest()
 
@@ -212,19 +231,19 @@ pub proof fn the_owner_has_what_was_submitted(cluster: Cluster) {
 
 // Once nobody has a handoff of the job left to send, its owner has every change that any worker
 // has.
-pub proof fn changes_reach_the_owner(cluster: Cluster, worker: WorkerId) {
-  require worker < cluster.ledgers.size
-  require every ledger in cluster.ledgers { not is_sending(ledger, cluster.watched) }
+pub proof fn changes_reach_the_owner(cluster: Cluster, id: WorkerId) {
+  require id < cluster.workers.size
+  require every worker in cluster.workers { not is_sending(worker.ledger, cluster.watched) }
 
-  spec owner = cluster.ledgers[cluster.route[cluster.route.size - 1]]
-  claim if cluster.ledgers[worker].records.get(cluster.watched) is some(record) {
+  spec owner = cluster.workers[cluster.route[cluster.route.size - 1]].ledger
+  claim if cluster.workers[id].ledger.records.get(cluster.watched) is some(record) {
     holds(owner, cluster.watched) and has_reached(owner, cluster.watched, 0, record.job.version)
   }
 
   decreases cluster.route.size
-    - (cluster.ledgers[worker].records.get(cluster.watched)?.moves else 0)
+    - (cluster.workers[id].ledger.records.get(cluster.watched)?.moves else 0)
 
-  if cluster.ledgers[worker].records.get(cluster.watched)?.place is some(:sent(to)) {
+  if cluster.workers[id].ledger.records.get(cluster.watched)?.place is some(:sent(to)) {
     changes_reach_the_owner(cluster, to)
   }
 }

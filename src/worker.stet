@@ -66,14 +66,24 @@ pub type Worker {
   }
   claim every method except [restart, take_outbox] { (old @mail).outbox.is_prefix_of(@mail.outbox) }
 
-  // A summary lists the worker's most urgent waiting jobs, in order.
+  // A summary lists the worker's most urgent waiting jobs in order, and a handoff is one that's
+  // owed.
   claim every method {
     every envelope in @mail.outbox {
-      if envelope.message is :summary(summary) and not (old @mail).outbox.has(envelope) {
-        @ledger.is_led_by(summary.leading, @policy.depth)
+      (old @mail).outbox.has(envelope) or match envelope.message {
+        :summary(summary) => @ledger.is_led_by(summary.leading, @policy.depth)
+        :handoff(handoff) => @ledger.owes(handoff)
+        :request(_) | :receipt(_) => true
       }
     }
   }
+  claim every method except [receive] {
+    every envelope in @mail.outbox {
+      envelope.message is not :receipt(_) or (old @mail).outbox.has(envelope)
+    }
+  }
+
+pub spec fn Worker.outbox(self) -> [Envelope] { @mail.outbox }
 
 spec fn Mail.is_sending(self, handoff: Handoff) -> Bool {
   @outbox.has(Envelope { from: handoff.from, to: handoff.to, message: :handoff(handoff) })
@@ -217,6 +227,8 @@ pub fn Worker.next_timer(self) -> Tick? {
 
 // Call this after `start`, so that a summary only ever comes from a busy worker.
 pub fn Worker.run_timers(edit self, now: Tick) {
+  claim identical(@ledger, old @ledger)
+
   // A handoff that's still owed is sent again if its retry is due, and otherwise keeps that retry.
   claim every retry in (old @mail).retries.items() {
     if @ledger.owes(retry.handoff) {
