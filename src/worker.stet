@@ -47,6 +47,7 @@ pub type Worker {
   // The ledger's own rules hold here too, where code could put another ledger in its place.
   claim every method { follows(@ledger, old @ledger) and @policy == old @policy }
   claim every method except [submit, receive] { has_same_jobs(@ledger, old @ledger) }
+  claim every method except [start, finish, restart] { @ledger.running == (old @ledger).running }
 
   // Every handoff that's still owed has a retry waiting.
   claim every id, record in @ledger.records {
@@ -66,8 +67,7 @@ pub type Worker {
   }
   claim every method except [restart, take_outbox] { (old @mail).outbox.is_prefix_of(@mail.outbox) }
 
-  // A summary lists the worker's most urgent waiting jobs in order, and a handoff is one that's
-  // owed.
+  // A summary lists the most urgent waiting jobs in order, and a handoff is one that's owed.
   claim every method {
     every envelope in @mail.outbox {
       (old @mail).outbox.has(envelope) or match envelope.message {
@@ -77,6 +77,8 @@ pub type Worker {
       }
     }
   }
+
+  // A receipt is only ever a reply.
   claim every method except [receive] {
     every envelope in @mail.outbox {
       envelope.message is not :receipt(_) or (old @mail).outbox.has(envelope)
@@ -159,6 +161,7 @@ pub fn Worker.finish(edit self) {
 
 pub fn Worker.take_outbox(edit self) -> List<Envelope> {
   claim result == (old @mail).outbox and @mail.outbox.is_empty()
+  claim identical(@ledger, old @ledger)
 
   replace(edit @mail.outbox, [])
 }
