@@ -92,6 +92,23 @@ test "a bad scenario exits with 1, and a bad command line or a missing file with
   })
 }
 
+test "each option reaches the simulation" {
+  options = RunOptions {
+    summary: false,
+    depth: 2,
+    period: 3,
+    no_exchange: false,
+    loss: 4,
+    repeat: 6,
+    min_delay: 7,
+    max_delay: 9,
+    seed: 11,
+  }
+
+  conditions = Conditions { loss: 4, repeat: 6, min_delay: 7, max_delay: 9 }
+  expect options.settings() == Settings { conditions, depth: 2, period: 3, seed: 11 }
+}
+
 test "a reader that goes away ends the tool with 141" with scenarios {
   with_tool(() => {
     process = start_command("run next-door.txt")

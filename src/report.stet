@@ -4,7 +4,7 @@ import ./simulation { Outcome, Run }
 
 // Lists the runs in the order that they ended, and then the canceled jobs. Only a finished run has
 // a place in the completion order.
-pub fn completion_order(outcome: Outcome, job_names: [Text]) -> Text {
+pub fn completion_order(outcome: Outcome, job_names: [Text]) -> Text uses nothing {
   var rows: List<List<Text>> = [
     ["order", "job", "priority", "worker", "moves", "start", "end", "more urgent", "note"],
   ]
@@ -49,7 +49,7 @@ fn notes(run: Run) -> List<Text> {
   found
 }
 
-pub fn summary(outcome: Outcome) -> Text {
+pub fn summary(outcome: Outcome) -> Text uses nothing {
   finished = outcome.runs.count(run => run.ending is :finished)
   despite_cancel = outcome.runs.count(run => run.ending is :finished and run.is_canceled)
   last_end = outcome.runs.last_where(run => run.ending is :finished)?.ended_at

@@ -47,7 +47,7 @@ pub data InvalidLine { number: Int, problem: Problem }
 data Line { number: Int, text: Str }
 
 // Events may be written in any order. Those of one tick happen in the order that they're written.
-pub fn parse(text: Str) -> Scenario {
+pub fn parse(text: Str) -> Scenario uses nothing {
   lines = lines_without_comments(text)
   heading = lines.first() else fail InvalidLine { number: 1, problem: :no_workers }
   worker_count = parse_heading(heading.text)

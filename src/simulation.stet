@@ -52,7 +52,8 @@ type Simulation {
   alarms: sorted.SortedSet<(Tick, WorkerId)> = sorted.SortedSet.new(),
 }
 
-pub fn play(scenario: Scenario, settings: Settings) -> Outcome {
+// With no clock or other port to read, the same arguments always give the same outcome.
+pub fn play(scenario: Scenario, settings: Settings) -> Outcome uses nothing {
   var simulation = Simulation.new(scenario, settings)
   while simulation.next_tick() is some(tick) { simulation.play_tick(tick) }
   simulation.outcome()

@@ -236,3 +236,10 @@ test "a scenario plays the same way each time" (seed: u32) {
   first = play(scenario, settings)
   expect play(scenario, settings) == first
 }
+
+test "the seed chooses the faults and the peers" {
+  var rng = random.new(1)
+  scenario = random_scenario(edit rng, 4)
+  lossy = Settings { ..steady, conditions: Conditions { ..steady.conditions, loss: 30 }, period: 2 }
+  expect play(scenario, lossy) != play(scenario, Settings { ..lossy, seed: 2 })
+}

@@ -18,6 +18,10 @@ awk '$1 ~ /^[0-9]+$/ { print $2 }' shared > names
 "$PROGRAM" run scenario --no-exchange --summary > apart
 [ $((10 * $(figure shared 'more urgent' 3))) -lt "$(figure apart 'more urgent' 3)" ]
 
+# Another process gives the very same report.
+"$PROGRAM" run scenario > again
+cmp shared again
+
 # The most workers that a scenario can have.
 "$PROGRAM" generate --workers 65535 --jobs 100000 --span 50 --skew 0 --cancels 0 > scenario
 "$PROGRAM" run scenario --summary > wide
