@@ -21,6 +21,24 @@ test "every kind of line is read, and events are put in the order of their ticks
   ]
 }
 
+test "the events of one tick happen in the order that they're written" {
+  scenario = parse("""
+    workers 1
+    1 isolate 1 for 1
+    1 cancel a
+    0 submit a to 1 priority 1 work 1
+    1 change a priority 2
+    1 crash 1 for 1
+    """)
+  actions: List<Action> = [
+    :isolate(0, 1),
+    :change(0, :cancel),
+    :change(0, :set_priority(2)),
+    :crash(0, 1),
+  ]
+  expect scenario.events[1..].map(event => event.action) == actions
+}
+
 test "a scenario has to say how many workers there are" {
   text = each("", "# nothing", "workers", "workers 0", "workers 65536", "0 crash 1 for 1")
   expect parse(text) fails InvalidLine { number: 1, problem: :no_workers }

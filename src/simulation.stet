@@ -209,6 +209,11 @@ fn Simulation.send_and_set_alarm(edit self, id: WorkerId) {
 }
 
 fn Simulation.outcome(self) -> Outcome {
+  // This holds only because of the check below.
+  claim every id, seen in @observer.jobs {
+    seen.stage is :finished or (seen.job.is_canceled and result.canceled.has(id))
+  }
+
   var canceled = List<JobId>()
   for id, seen in @observer.jobs {
     if seen.stage is :finished { continue }

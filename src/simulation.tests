@@ -57,6 +57,17 @@ test "a traveling job starts once, whichever end crashes or is cut off" {
   expect runs_of_b(["5 crash 2 for 3", "7 crash 1 for 20"]) == ["b@2 29-39 +0"]
 }
 
+test "a lost handoff is sent every twice the longest delay, until an outage's last tick" {
+  fault = each("isolate", "crash")
+  expect runs_of_b(["5 {fault} 2 for 5"]) == ["b@2 10-20 +0"]
+  expect runs_of_b(["5 {fault} 2 for 6"]) == ["b@2 14-24 +0"]
+}
+
+test "a deal goes only as deep as was asked" {
+  expect runs_of(lopsided, Settings { ..steady, depth: 1 })
+    == runs_of(lopsided, Settings { ..steady, period: none })
+}
+
 test "a cancel stops a traveling job only if it gets there first" {
   expect runs_of_b(["4 cancel b"]) == []
   expect runs_of_b(["5 cancel b"]) == ["b@2 6-16 +0"]
@@ -68,6 +79,27 @@ test "an interrupted job starts again when the longest outage ends" {
   expect runs_of(lines) == ["a@1 0-2! +0", "a@1 10-15 +0"]
   expect runs_of(lines + ["4 submit b to 1 priority 2 work 1", "5 cancel a"])
     == ["a@1 0-2! +0", "b@1 10-11 +0"]
+}
+
+test "all that's submitted to a worker that's down waits for it, through a second crash" {
+  lines = [
+    "workers 1",
+    "0 crash 1 for 5",
+    "1 submit a to 1 priority 1 work 1",
+    "1 submit b to 1 priority 2 work 1",
+    "1 submit c to 1 priority 4 work 1",
+    "2 change a priority 3",
+    "3 cancel c",
+    "4 crash 1 for 6",
+  ]
+  expect runs_of(lines) == ["a@1 10-11 +0", "b@1 11-12 +0"]
+}
+
+test "a run that's interrupted after its cancel says so, and the job counts as canceled" {
+  scenario = parse("workers 1\n0 submit a to 1 priority 1 work 5\n1 cancel a\n2 crash 1 for 1")
+  outcome = play(scenario, steady)
+  expect outcome.runs.map(run => (run.ending, run.is_canceled)) == [(Ending.interrupted, true)]
+  expect outcome.canceled == [0]
 }
 
 test "a job that ends in the tick of a crash has finished" {
@@ -193,6 +225,28 @@ test "each job has one owner at every tick, and ends with its newest change" (se
       expect record.place is :finished | :dropped | :sent(_)
       if record.place is :sent(_) { continue }
       expect Asked { priority: record.job.priority, is_canceled: record.job.is_canceled } == asked
+    }
+  }
+}
+
+// The workers' proofs stop at their outboxes and timers, and take what they're told on trust.
+test "each worker's mail is sent, its timer is set, and its start is reported truly" (seed: u32) {
+  var rng = random.new(seed)
+  scenario = random_scenario(edit rng, rng.between(2, 5))
+  var simulation = Simulation.new(scenario, random_settings(edit rng))
+  while simulation.next_tick() is some(tick) {
+    simulation.play_tick(tick)
+    for id, machine in simulation.machines {
+      if machine.outage is not none { continue }
+      var worker = copy machine.worker
+      expect worker.take_outbox() == []
+      if worker.next_timer() is some(due) { expect due > tick and simulation.alarms.has((due, id)) }
+
+      expect simulation.running.get(id)?.job.id == worker.ledger.running
+      if simulation.running.get(id) is some(start) and start.at == tick {
+        record = worker.ledger.records[start.job.id]
+        expect start.worker == id and start.known == record.job and start.moves == record.moves
+      }
     }
   }
 }

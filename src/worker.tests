@@ -81,6 +81,11 @@ test "a restarted worker sends its handoff again, and queues only the job that i
   var restarted = ann
   restarted.restart(3)
   expect restarted.take_outbox() == handoff and restarted.waiting() == [0]
+
+  _ = restarted.start()
+  expect restarted.next_timer() == 9
+  restarted.run_timers(9)
+  expect restarted.take_outbox() == handoff
 }
 
 test "a change is sent on after a job that has left" {
