@@ -133,10 +133,6 @@ proof fn count_ahead(cards: [Card], at: Int) {
   require every card in cards[at..] { not (card.urgency < cards[at].urgency) }
 
   claim cards.count(card => card.urgency < cards[at].urgency) == at
-
-  count_join(cards[..at], cards[at..], card => card.urgency < cards[at].urgency)
-  prove cards[..at].count(card => card.urgency < cards[at].urgency) == at
-  prove cards[at..].count(card => card.urgency < cards[at].urgency) == 0
 }
 
 proof fn count_filtered(line: [Urgency], keeps: fn(Urgency) -> Bool, counts: fn(Urgency) -> Bool) {

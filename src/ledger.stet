@@ -154,7 +154,6 @@ pub fn Ledger.leading(self, count: Size) -> List<Urgency> {
   var leaders = List<Urgency>()
   spec entries = @queue.entries()
   for entry in @queue.iter() {
-    invariant leaders.size <= count and leaders.size <= entries.size
     invariant _rest.entries() == entries[leaders.size..]
     invariant every at, leader in leaders { leader == entries[at].key }
 
