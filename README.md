@@ -47,18 +47,29 @@ To hand a job over, a worker gives it up on disk, and then sends a numbered hand
 
 ## What's proved
 
-For any number of workers, and any loss, repetition, delay or restart (src/cluster.stet, src/ledger.stet):
+**The workers together,** for any number of them, and any loss, repetition, delay or restart (src/cluster.stet):
 - At most one worker holds a job, and a job that has finished stays finished, so none finishes twice.
-- A job that a worker has taken in is always held by one, or is on record as still being sent to one. It ends only by running or by a cancel.
-- A worker starts the most urgent job in its queue, by the priorities that it has heard, and never one that it knows is canceled.
-- A worker never replaces a version of a job with an older one. Once all of a job's handoffs are confirmed, its holder has the newest version that any worker has.
+- A job that a worker has taken in is always held by one, or is on record as still being sent to one. It ends only by running, or by its submitter's cancel.
+- Every version of a job that a worker has is one that its submitter made, and a worker never replaces one with an older one.
+- Once the newest version has reached the worker that the job was submitted to, and all of the job's handoffs are confirmed, its holder has that very version, with its priority and its cancel.
 
-Those are proofs about the ledgers, whose handoffs and receipts no other code can forge. They take it that each write to a ledger is atomic and survives a crash, and that a job's changes all go to the worker that it was submitted to.
+Those are proofs about the same workers that the simulation drives, whose handoffs and receipts no other code can forge. They take it that each write to a ledger is atomic and survives a crash, and that a job's changes all go to the worker that it was submitted to.
 
-The count of more urgent jobs is proved exact for the submissions, changes and starts that the observer was told of (src/observer.stet). Telling it is only tested, against a count made from the scenario and the list of runs.
+**Each worker** (src/worker.stet, src/ledger.stet, src/dealing.stet):
+- Asked to start a job while it's free, it starts the most urgent one in its queue, by the priorities that it has heard, and never one that it knows is canceled. A restart queues the interrupted job again, unless it's known to be canceled.
+- Its summary lists its `--depth` most urgent waiting jobs in order, or all of them if fewer wait. When one is due, it's addressed to another worker.
+- It deals against a peer's summary unless it remembers answering one as new. The `--depth` most urgent jobs of the two summaries are dealt alternately, and no other is. It hands over the peer's share and requests its own, and it answers a request by handing over those of the jobs that still wait.
+- A handoff goes in the outbox as soon as it's owed, and again at a restart. Until it's confirmed it always has a retry waiting. The worker's timer is never later than that retry, which puts it in the outbox again.
+- It answers every handoff with a receipt, and a receipt ends the retries of the handoff that it's for.
+
+These stop at the worker's outbox and its timer. They don't say how long a retry waits, or that a message ever gets through.
+
+**The count** (src/observer.stet). The observer keeps each submission, change, cancel, start, finish and interruption that it's told of, and changes nothing else. Its count of more urgent waiting jobs is exact for those. Telling it is only tested, against a count made from the scenario and the list of runs.
+
+The compiler also checks that reading a scenario, playing it and wording the report use no clock or other outside source, so the same scenario, options and seed give the same report.
 
 ## What's only tested or checked
 
-Tests cover the dealing, the retries that get handoffs through, that every run ends, the network, reading scenarios and the report. They also check ownership and each start at every tick of random scenarios.
+The simulation that drives the workers is only tested: that it passes on their submissions and messages, wakes them on time and records their starts, and that every run ends. Ownership, each start, outboxes and timers are tested at every tick of random scenarios. Tests also cover the time between retries, the network, the options, reading and generating scenarios, and the report.
 
-Every run checks that no job starts while it's running or after it has finished, and that each job ends up finished or canceled.
+Every run checks that no job starts while it's running or after it has finished, that each job ends up finished or canceled, and that a worker never sets a retry for earlier than one that's waiting. The proof about its timer relies on that last check.
