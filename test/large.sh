@@ -26,3 +26,8 @@ cmp shared again
 "$PROGRAM" generate --workers 65535 --jobs 100000 --span 50 --skew 0 --cancels 0 > scenario
 "$PROGRAM" run scenario --summary > wide
 [ "$(figure wide jobs 2)" -eq 100000 ]
+
+# Many crashes of a worker that has had many jobs. This sends no messages, and takes about a second.
+"$PROGRAM" generate --workers 1 --jobs 300000 --crashes 300000 --span 60000000 --cancels 0 > scenario
+timeout 60 "$PROGRAM" run scenario --summary > crashes
+[ "$(figure crashes jobs 2)" -eq 300000 ]
