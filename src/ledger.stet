@@ -37,6 +37,7 @@ pub type Ledger {
   pub readonly records: Map<JobId, Record>,
   pub readonly running: JobId?,
   queue: sorted.SortedMap<Urgency, ()>,
+  sending: Set<JobId> = Set(),  // With this, a restart needn't read every record.
 }
   claim every id, record in @records { record.job.id == id }
 
@@ -56,6 +57,11 @@ pub type Ledger {
     @records.get(entry.key.job) is some(record)
       and record.place is :waiting
       and record.job.urgency() == entry.key
+  }
+
+  // `sending` lists exactly the jobs whose handoff has yet to be confirmed.
+  claim every id: JobId {
+    @sending.has(id) == (@records.get(id)?.place is some(:sending(_)))
   }
 
   claim every method { follows(self, old self) }
@@ -169,7 +175,7 @@ pub fn Ledger.submit(edit self, job: Job) {
   claim has_heard(self, old self, job)
 
   record = learned(@records.get(job.id), job, 0)
-  store(edit @records, edit @queue, record)
+  store(edit @records, edit @queue, edit @sending, record)
 }
 
 // Gives a job to another worker, and returns the handoff to send. Only a waiting job can be given.
@@ -185,7 +191,7 @@ pub fn Ledger.hand_over(edit self, id: JobId, to: WorkerId) -> Handoff? {
 
   record = try @records.get(id)
   if record.place is not :waiting { return none }
-  store(edit @records, edit @queue, Record { ..record, place: :sending(to) })
+  store(edit @records, edit @queue, edit @sending, Record { ..record, place: :sending(to) })
   @unconfirmed(id)
 }
 
@@ -199,13 +205,21 @@ pub fn Ledger.unconfirmed(self, id: JobId) -> Handoff? {
   Handoff { from: @worker, to, job: record.job, moves: record.moves + 1 }
 }
 
+// Returns every handoff that's owed, in the order that this worker first heard of the jobs.
+pub fn Ledger.all_unconfirmed(self) -> List<Handoff> {
+  claim every handoff: Handoff { result.has(handoff) == @owes(handoff) }
+
+  ids = @sending.keys().sorted_by(id => @records.position(id) else panic("the job has a record"))
+  ids.map(id => @unconfirmed(id) else panic("the job is being sent"))
+}
+
 pub fn Ledger.receive(edit self, handoff: Handoff) -> Receipt {
   require handoff.to == @worker
 
   claim has_heard(self, old self, handoff.job) and result.handoff == handoff
 
   record = learned(@records.get(handoff.job.id), handoff.job, handoff.moves)
-  store(edit @records, edit @queue, record)
+  store(edit @records, edit @queue, edit @sending, record)
   Receipt { handoff }
 }
 
@@ -220,7 +234,8 @@ pub fn Ledger.confirm(edit self, receipt: Receipt) {
 
   handoff = receipt.handoff
   if @unconfirmed(handoff.job.id) != handoff { return }
-  store(edit @records, edit @queue, Record { ..@records[handoff.job.id], place: :sent(handoff.to) })
+  record = Record { ..@records[handoff.job.id], place: :sent(handoff.to) }
+  store(edit @records, edit @queue, edit @sending, record)
 }
 
 // Whether the most urgent waiting job was started, or else there was none or one was running.
@@ -253,7 +268,7 @@ pub fn Ledger.start(edit self) -> Job? {
   if @running is not none { return none }
   id = (try @queue.first()).key.job
   record = Record { ..@records[id], place: :running }
-  store(edit @records, edit @queue, record)
+  store(edit @records, edit @queue, edit @sending, record)
   @running = id
   record.job
 }
@@ -262,7 +277,7 @@ pub fn Ledger.finish(edit self) {
   claim old @running is some(id) and has_placed(self, old self, id, :finished)
 
   id = @running else panic("only a running job can finish")
-  store(edit @records, edit @queue, Record { ..@records[id], place: :finished })
+  store(edit @records, edit @queue, edit @sending, Record { ..@records[id], place: :finished })
   @running = none
 }
 
@@ -279,7 +294,7 @@ pub fn Ledger.recover(edit self) {
 
   id = @running else return
   record = @records[id]
-  store(edit @records, edit @queue, Record { ..record, place: queued(record.job) })
+  store(edit @records, edit @queue, edit @sending, Record { ..record, place: queued(record.job) })
   @running = none
 }
 
@@ -304,10 +319,11 @@ fn learned(known: Record?, heard: Job, moves: Size) -> Record {
   Record { ..record, job, place }
 }
 
-// Every write goes through here, which keeps the queue in step with the records.
+// Every write goes through here, which keeps `queue` and `sending` in step with the records.
 inline fn store(
   edit records: Map<JobId, Record>,
   edit queue: sorted.SortedMap<Urgency, ()>,
+  edit sending: Set<JobId>,
   record: Record,
 ) {
   if records.put(record.job.id, record) is some(earlier) and earlier.place is :waiting {
@@ -315,4 +331,9 @@ inline fn store(
   }
 
   if record.place is :waiting { _ = queue.put(record.job.urgency(), ()) }
+  if record.place is :sending(_) {
+    sending.add(record.job.id)
+  } else {
+    sending.swap_remove(record.job.id)
+  }
 }

@@ -85,6 +85,16 @@ test "a job that's given away is the receiver's alone, even after a restart" {
   expect bo.start() is none
 }
 
+test "the handoffs still owed are listed in the order that their jobs were first heard of" {
+  var ann = ledger_with(0, [job(3, 1), job(0, 1), job(2, 1), job(1, 1)]), bo = Ledger.new(1)
+  for id in 0..4 { _ = ann.give(id, 1) }
+  ann.confirm(bo.receive(ann.owed(0)))
+  expect ann.all_unconfirmed() == [ann.owed(3), ann.owed(2), ann.owed(1)]
+
+  ann.submit(job(0, 1).changed(:cancel))
+  expect ann.all_unconfirmed().map(handoff => handoff.job.id) == [3, 0, 2, 1]
+}
+
 test "a running job can't be given away" {
   var ann = ledger_with(0, [job(0, 1)])
   expect ann.start() is not none

@@ -132,16 +132,13 @@ pub fn Worker.restart(edit self, now: Tick) {
   disk.recover()
 
   var mail = Mail { retry_after: @policy.retry_after }
-  for id, _ in disk.records {
-    invariant every done, record in disk.records {
-      if not _rest.has(done) and record.place is :sending(_) { mail.will_retry(disk, done) }
+  owed = disk.all_unconfirmed()
+  for at, handoff in owed {
+    invariant every done in owed[..at] {
+      mail.is_sending(done) and mail.will_retry(disk, done.job.id)
     }
 
-    invariant every handoff: Handoff {
-      if disk.owes(handoff) and not _rest.has(handoff.job.id) { mail.is_sending(handoff) }
-    }
-
-    if disk.unconfirmed(id) is some(handoff) { mail.send_handoff(handoff, now) }
+    mail.send_handoff(handoff, now)
   }
 
   self = Worker { ledger: disk, policy: @policy, rng: @rng, mail }
@@ -203,6 +200,13 @@ pub fn Worker.receive(edit self, envelope: Envelope, now: Tick) {
 
   claim if envelope.message is :receipt(receipt) {
     has_same_jobs(@ledger, old @ledger) and not @ledger.owes(receipt.handoff)
+  }
+
+  // It writes no receipt but the one for this handoff.
+  claim every reply in @mail.outbox {
+    if reply.message is :receipt(receipt) and not (old @mail).outbox.has(reply) {
+      envelope.message is :handoff(handoff) and receipt.handoff == handoff
+    }
   }
 
   match envelope.message {
