@@ -297,3 +297,13 @@ test "the seed chooses the faults and the peers" {
   lossy = Settings { ..steady, conditions: Conditions { ..steady.conditions, loss: 30 }, period: 2 }
   expect play(scenario, lossy) != play(scenario, Settings { ..lossy, seed: 2 })
 }
+
+// A scenario gets this far with 16,777,217 jobs of the longest work on one worker.
+test "a job can end after tick 2^56" {
+  scenario = parse("workers 1\n0 submit a to 1 priority 1 work 4294967295")
+  var simulation = Simulation.new(scenario, steady)
+  late = 16_777_216 * 4_294_967_295
+  simulation.play_tick(late)
+  while simulation.next_tick() is some(tick) { simulation.play_tick(tick) }
+  expect simulation.outcome().runs.map(run => run.ended_at) == [late + 4_294_967_295]
+}
