@@ -7,6 +7,12 @@ pub type Priority = i32  // A higher number is more urgent.
 pub type Tick = Size                // A moment of simulated time.
 pub type Ticks = u32 where it >= 1  // A length of simulated time.
 
+// The clock outlasts any scenario, even if the latest and longest outage is followed by as many of
+// the longest jobs as there can be, one after another.
+pub proof fn the_clock_outlasts_all_the_work(at: u32, outage: Ticks, last: JobId, work: Ticks) {
+  claim Tick.of(at + outage + (last + 1) * work) is not none
+}
+
 // One version of a job. Its submitter numbers the versions, and each one describes the whole job,
 // so a worker only ever needs the newest.
 pub data Job {
