@@ -4,11 +4,11 @@ pub type JobId = Size  // Jobs are numbered from 0, in the order that they're su
 pub type WorkerId = Size
 pub type Priority = i32  // A higher number is more urgent.
 
-pub type Tick = Size                // A moment of simulated time.
+pub type Tick = i128 where it >= 0  // A moment of simulated time.
 pub type Ticks = u32 where it >= 1  // A length of simulated time.
 
-// The clock outlasts any scenario, even if the latest and longest outage is followed by as many of
-// the longest jobs as there can be, one after another.
+// A Tick has room for the latest and longest outage, followed by as many of the longest jobs as
+// there can be, one after another.
 pub proof fn the_clock_outlasts_all_the_work(at: u32, outage: Ticks, last: JobId, work: Ticks) {
   claim Tick.of(at + outage + (last + 1) * work) is not none
 }

@@ -83,7 +83,7 @@ fn parse_heading(line: Str) -> WorkerCount? {
   WorkerCount.of(try count.to_int())
 }
 
-fn tick_of(line: Line) -> Tick {
+fn tick_of(line: Line) -> u32 {
   if line.text.words().first()?.to_int() is some(number) and u32.of(number) is some(tick) {
     return tick
   }

@@ -157,7 +157,7 @@ fn random_settings(edit rng: random.Rng) -> Settings {
 // What the scenario's lines alone say about a job at the end of a tick.
 data Asked { priority: Int, is_canceled: Bool }
 
-fn asked_by(scenario: Scenario, tick: Int) -> List<Asked> {
+fn asked_by(scenario: Scenario, tick: Tick) -> List<Asked> {
   var asked = List<Asked>()
   for event in scenario.events.filter(event => event.at <= tick) {
     match event.action {
