@@ -49,6 +49,12 @@ pub type Worker {
   claim every method except [submit, receive] { has_same_jobs(@ledger, old @ledger) }
   claim every method except [start, finish, restart] { @ledger.running == (old @ledger).running }
 
+  // Only these write to the ledger, and the cluster's proof drives each of them. To add one here,
+  // add it to Cluster too.
+  claim every pub method except [submit, receive, start, finish, restart] {
+    identical(@ledger, old @ledger)
+  }
+
   // Every handoff that's still owed has a retry waiting.
   claim every id, record in @ledger.records {
     if record.place is :sending(_) { @mail.will_retry(@ledger, id) }
@@ -158,7 +164,6 @@ pub fn Worker.finish(edit self) {
 
 pub fn Worker.take_outbox(edit self) -> List<Envelope> {
   claim result == (old @mail).outbox and @mail.outbox.is_empty()
-  claim identical(@ledger, old @ledger)
 
   replace(edit @mail.outbox, [])
 }
@@ -234,8 +239,6 @@ pub fn Worker.next_timer(self) -> Tick? {
 
 // Call this after `start`, so that a summary only ever comes from a busy worker.
 pub fn Worker.run_timers(edit self, now: Tick) {
-  claim identical(@ledger, old @ledger)
-
   // A handoff that's still owed is sent again if its retry is due, and otherwise keeps that retry.
   claim every retry in (old @mail).retries.items() {
     if @ledger.owes(retry.handoff) {
