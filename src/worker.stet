@@ -84,10 +84,16 @@ pub type Worker {
     }
   }
 
-  // A receipt is only ever a reply.
-  claim every method except [receive] {
+  // Only an answer is remembered as one, and only sending a summary puts off the next.
+  claim every pub method except [restart, receive] {
+    identical(@newest_summaries, old @newest_summaries)
+  }
+  claim every method except [restart, run_timers] { @next_summary == old @next_summary }
+
+  // A request or a receipt is only ever a reply.
+  claim every method except [receive, answer] {
     every envelope in @mail.outbox {
-      envelope.message is not :receipt(_) or (old @mail).outbox.has(envelope)
+      envelope.message is not :request(_) | :receipt(_) or (old @mail).outbox.has(envelope)
     }
   }
 
@@ -123,6 +129,7 @@ spec fn Worker.has_work_to_share(self) -> Bool {
 
 pub fn Worker.new(id: WorkerId, policy: Policy, rng: random.Rng) -> Worker {
   claim result.ledger.worker == id and result.ledger.records.is_empty() and result.policy == policy
+  claim result.newest_summaries.is_empty() and result.next_summary == 0
 
   Worker { ledger: Ledger.new(id), policy, rng, mail: Mail { retry_after: policy.retry_after } }
 }
@@ -130,6 +137,7 @@ pub fn Worker.new(id: WorkerId, policy: Policy, rng: random.Rng) -> Worker {
 // Starts again after a crash, from what's on disk.
 pub fn Worker.restart(edit self, now: Tick) {
   claim has_recovered(@ledger, old @ledger)
+  claim @newest_summaries.is_empty() and @next_summary <= now
   claim every handoff: Handoff {
     if @ledger.owes(handoff) { @mail.is_sending(handoff) }
   }
@@ -190,8 +198,21 @@ pub fn Worker.receive(edit self, envelope: Envelope, now: Tick) {
       request = Envelope { from: @ledger.worker, to: peer, message: :request(moves.ask_for) }
       has_given(@ledger, old @ledger, moves.give, peer)
         and (moves.ask_for.is_empty() or @mail.outbox.has(request))
+        and (every reply in @mail.outbox {
+          reply.message is not :request(_) or reply == request or (old @mail).outbox.has(reply)
+        })
         and @newest_summaries.get(peer) == summary.made_at
     }
+  }
+
+  // It remembers no other summary as answered, and asks for jobs at no other time.
+  claim every other: WorkerId {
+    (other == peer and envelope.message is :summary(_))
+      or @newest_summaries.get(other) == (old @newest_summaries).get(other)
+  }
+
+  claim envelope.message is :summary(_) or every reply in @mail.outbox {
+    reply.message is not :request(_) or (old @mail).outbox.has(reply)
   }
 
   claim if envelope.message is :request(ids) { has_given(@ledger, old @ledger, ids, peer) }
