@@ -296,6 +296,10 @@ test "the seed chooses the faults and the peers" {
   scenario = random_scenario(edit rng, 4)
   lossy = Settings { ..steady, conditions: Conditions { ..steady.conditions, loss: 30 }, period: 2 }
   expect play(scenario, lossy) != play(scenario, Settings { ..lossy, seed: 2 })
+
+  // With no faults, only the peers are left to chance.
+  reliable = Settings { ..steady, period: 2 }
+  expect play(scenario, reliable) != play(scenario, Settings { ..reliable, seed: 2 })
 }
 
 // A scenario gets this far with 16,777,217 jobs of the longest work on one worker.

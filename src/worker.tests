@@ -63,6 +63,17 @@ test "a summary goes out once in each period, while a job waits and there's a pe
   expect worker_with(0, [0, 1], Policy { ..pair, period: none }).next_timer() is none
 }
 
+test "summaries go to each of the other workers about equally often" {
+  id = each(0..5)
+  var ann = worker_with(id, [0, 1], Policy { ..pair, worker_count: 5, period: 1 })
+  for now in 0..1000 { ann.run_timers(now) }
+  sent = ann.take_outbox()
+  for peer in 0..5 {
+    count = sent.count(envelope => envelope.to == peer)
+    expect if peer == id { count == 0 } else { 200 < count < 300 }
+  }
+}
+
 test "a handoff is sent again until its receipt comes" {
   (given, handoff) = giver()
   var ann = given, bo = worker_with(1, [])
