@@ -74,6 +74,26 @@ test "a cancel stops a traveling job only if it gets there first" {
   expect runs_of_b(["5 cancel b", "5 isolate 2 for 2"]) == []
 }
 
+test "a job that's canceled as it runs starts again only if a crash beats the cancel to it" {
+  expect runs_of_b(["7 cancel b", "10 crash 2 for 100"]) == ["b@2 6-10! +0"]
+  expect runs_of_b(["7 cancel b", "8 crash 2 for 100"]) == ["b@2 6-8! +0", "b@2 108-118 +0"]
+}
+
+test "a free worker answers a request before it starts a job" {
+  lines = [
+    "workers 2",
+    "0 submit a to 1 priority 9 work 4",
+    "0 submit b to 1 priority 8 work 10",
+    "0 submit c to 1 priority 1 work 10",
+  ]
+  expect runs_of(lines) == ["a@1 0-4 +0", "c@1 4-14 +1", "b@2 6-16 +0"]
+}
+
+test "a cancel of a job that has finished changes nothing" {
+  text = "workers 1\n0 submit a to 1 priority 1 work 5"
+  expect play(parse("{text}\n5 cancel a"), steady) == play(parse(text), steady)
+}
+
 test "an interrupted job starts again when the longest outage ends" {
   lines = ["workers 1", "0 submit a to 1 priority 1 work 5", "2 crash 1 for 8", "3 crash 1 for 1"]
   expect runs_of(lines) == ["a@1 0-2! +0", "a@1 10-15 +0"]
