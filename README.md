@@ -26,7 +26,9 @@ To see what the exchanges are worth on 1,000 random jobs, compare these. The mea
     tmp/urgent generate | tmp/urgent run - --summary
     tmp/urgent generate | tmp/urgent run - --summary --no-exchange
 
-`run --help` lists the options for the network and the exchanges, and `generate --help` those for the workload. The exit code is 1 for a bad scenario, 2 for a bad option or an unreadable file, and 3 if output was lost. A run's time goes by its messages: a million jobs took 31 million, in 17 seconds and 700 MB.
+`run --help` lists the options for the network and the exchanges, and `generate --help` those for the workload. The exit code is 1 for a bad scenario, 2 for a bad option or an unreadable file, 3 if output was lost, and 141 if its reader went away.
+
+A run's time goes by its events and messages: a million jobs took 31 million messages, in 13 seconds and 700 MB. Summaries and retries go on all through a long job or outage, so if yours last for millions of ticks, raise `--period` and `--max-delay` to match.
 
 ## Scenarios
 
@@ -53,12 +55,12 @@ To hand a job over, a worker gives it up on disk, and then sends a numbered hand
 - Every version of a job that a worker has is one that its submitter made, and a worker never replaces one with an older one.
 - Once the newest version has reached the worker that the job was submitted to, and all of the job's handoffs are confirmed, its holder has that very version, with its priority and its cancel.
 
-Those are proofs about the same workers that the simulation drives, whose handoffs and receipts no other code can forge. They take it that each write to a ledger is atomic and survives a crash, and that a job's changes all go to the worker that it was submitted to.
+Those are proofs about the same workers that the simulation drives, and they cover every method that writes to a worker's ledger. They take it that each write is atomic and survives a crash, that a job's changes all go to the worker that it was submitted to, and that a worker is given only messages that one of these workers sent.
 
 **Each worker** (src/worker.stet, src/ledger.stet, src/dealing.stet):
 - Asked to start a job while it's free, it starts the most urgent one in its queue, by the priorities that it has heard, and never one that it knows is canceled. A restart queues the interrupted job again, unless it's known to be canceled.
-- Its summary lists its `--depth` most urgent waiting jobs in order, or all of them if fewer wait. When one is due, it's addressed to another worker.
-- It deals against a peer's summary unless it remembers answering one as new. The `--depth` most urgent jobs of the two summaries are dealt alternately, and no other is. It hands over the peer's share and requests its own, and it answers a request by handing over those of the jobs that still wait.
+- Its summary lists its `--depth` most urgent waiting jobs in order, or all of them if fewer wait. The first is due at once, also after a restart, and each later one a `--period` after the last. It's addressed to another worker, but that the choice is random is only tested.
+- It deals against a peer's summary unless it remembers answering one as new. The `--depth` most urgent jobs of the two summaries are dealt alternately, and no other is. It hands over the peer's share and requests just its own, and it answers a request by handing over those of the jobs that still wait.
 - A handoff goes in the outbox as soon as it's owed, and again at a restart. Until it's confirmed it always has a retry waiting. The worker's timer is never later than that retry, which puts it in the outbox again.
 - It answers every handoff with a receipt, and a receipt ends the retries of the handoff that it's for.
 
@@ -70,6 +72,6 @@ The compiler also checks that reading a scenario, playing it and wording the rep
 
 ## What's only tested or checked
 
-The simulation that drives the workers is only tested: that it passes on their submissions and messages, wakes them on time and records their starts, and that every run ends. Ownership, each start, outboxes and timers are tested at every tick of random scenarios. Tests also cover the time between retries, the network, the options, reading and generating scenarios, and the report.
+The simulation that drives the workers is only tested: that it passes on their submissions and messages and makes none up, wakes them on time and records their starts, and that every run ends. Ownership, each start, outboxes and timers are tested at every tick of random scenarios. Tests also cover the time between retries, the network, the options, reading and generating scenarios, the report, and that an event takes no longer after many jobs (test/growth.sh).
 
 Every run checks that no job starts while it's running or after it has finished, that each job ends up finished or canceled, and that a worker never sets a retry for earlier than one that's waiting. The proof about its timer relies on that last check.

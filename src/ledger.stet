@@ -22,7 +22,8 @@ pub type Place =
 // `moves` is how many times the job had moved when it last came to this worker.
 pub data Record { job: Job, moves: Size, place: Place }
 
-// Only a ledger can make these two, so other code can lose, delay or repeat one, but not forge one.
+// Only a ledger can make these two, so other code can't alter one. But a spare ledger makes them as
+// well as a worker's own does, so deliver only those that a worker has sent.
 pub type Handoff {
   pub readonly from: WorkerId,
   pub readonly to: WorkerId,
