@@ -59,7 +59,7 @@ Those are proofs about the same workers that the simulation drives, and they cov
 
 **Each worker** (src/worker.stet, src/ledger.stet, src/dealing.stet):
 - Asked to start a job while it's free, it starts the most urgent one in its queue, by the priorities that it has heard, and never one that it knows is canceled. A restart queues the interrupted job again, unless it's known to be canceled.
-- Its summary lists its `--depth` most urgent waiting jobs in order, or all of them if fewer wait. The first is due at once, also after a restart, and each later one a `--period` after the last. It's addressed to another worker, but that the choice is random is only tested.
+- Its summary lists its `--depth` most urgent waiting jobs in order, or all of them if fewer wait. While jobs wait, a summary is due at once if it's the first since a start or a restart, and otherwise a `--period` after the last. A due summary is addressed to another worker. That the choice is random is only tested.
 - It deals against a peer's summary unless it remembers answering one as new. The `--depth` most urgent jobs of the two summaries are dealt alternately, and no other is. It hands over the peer's share and requests just its own, and it answers a request by handing over those of the jobs that still wait.
 - A handoff goes in the outbox as soon as it's owed, and again at a restart. Until it's confirmed it always has a retry waiting. The worker's timer is never later than that retry, which puts it in the outbox again.
 - It answers every handoff with a receipt, and a receipt ends the retries of the handoff that it's for.

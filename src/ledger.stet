@@ -161,8 +161,9 @@ pub fn Ledger.leading(self, count: Size) -> List<Urgency> {
   var leaders = List<Urgency>()
   spec entries = @queue.entries()
   for entry in @queue.iter() {
+    // The leaders so far are the front of the queue, and the rest of it is still to come.
     invariant _rest.entries() == entries[leaders.size..]
-    invariant every at, leader in leaders { leader == entries[at].key }
+      and every at, leader in leaders { leader == entries[at].key }
 
     if leaders.size == count { break }
     leaders.push(entry.key)
