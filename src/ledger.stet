@@ -161,9 +161,11 @@ pub fn Ledger.leading(self, count: Size) -> List<Urgency> {
   var leaders = List<Urgency>()
   spec entries = @queue.entries()
   for entry in @queue.iter() {
-    // The leaders so far are the front of the queue, and the rest of it is still to come.
+    // One entry has been passed for each leader.
     invariant _rest.entries() == entries[leaders.size..]
-      and every at, leader in leaders { leader == entries[at].key }
+
+    // The leaders so far are the front of the queue.
+    invariant every at, leader in leaders { leader == entries[at].key }
 
     if leaders.size == count { break }
     leaders.push(entry.key)
