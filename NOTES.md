@@ -1,23 +1,26 @@
 # Notes
 
 ## Open questions about the spec
-- **Who owns a job that is traveling?** Here the right to start it passes to the receiver as soon as the sender writes the move down. The receiver can't use that right until the job arrives, so "the most urgent job it owns" means among those that have arrived.
-- **What becomes of a job whose worker crashes while running it?** Here its work is lost, and it goes back into that worker's queue. So a job can start more than once, though it finishes only once.
-- **Can a cancel or a priority change come too late?** Here it can. It has to chase the job over the network, and a worker acts on what it has heard so far, even just after a restart. The report says when a job started on such old news. The alternative is to ask the job's first worker before each start, which costs a round trip and stalls while that worker is down.
-- **Is an older job of equal priority "more urgent"?** Here it goes first in a queue, but the report counts only jobs of strictly higher priority.
-- **Should a worker that's free keep the job that it's about to start?** Here it answers the tick's messages first. So it can give its most urgent job away and start a trivial one, which adds to the count. The alternative is to start first, and so miss the jobs and changes that arrive in that tick.
-- **Should workers slow down while nothing changes?** Here they don't, and every summary and retry is simulated. So one job or outage of 4294967295 ticks can take a billion messages and over a minute, and with as long a delay, more memory than most machines have. Backing off would end that, but would react later and change the figures.
+None.
 
 ## Rules that must always hold
 1. Two workers are never entitled to start the same job at once, even during an exchange or a restart, and no job finishes twice.
-2. No job is lost: each one finishes, unless it was canceled.
+2. No job is lost: in all three ways that `compare` plays, each one finishes exactly once, unless it was canceled.
 3. A worker always starts the most urgent job that it owns.
 4. The newest priority change follows a job through every move, and an older one never replaces it.
 5. A worker never starts a job that it knows is canceled.
 6. The reported number of more urgent jobs waiting at each start is exact.
 7. The same scenario, options and seed always give the same report.
+8. The shared queue always starts the most urgent waiting job, and never leaves a worker idle except during a handout's pause.
+9. Waits are exact: each tick that a job waits is counted once in `all`, and in just one band.
 
 ## Other rules that a user would notice
+- The right to start a traveling job passes to the receiver as soon as the sender writes the move down. The receiver can't use it until the job arrives, so "the most urgent job it owns" means among those that have arrived.
+- A job whose worker crashes while running it loses its work, and goes back into that worker's queue. So a job can start more than once, though it finishes only once.
+- A cancel or a priority change can come too late. It has to chase the job over the network, and a worker acts on what it has heard so far, even just after a restart. The report says when a job started on such old news.
+- An older job of equal priority goes first in a queue, but isn't "more urgent": the report counts only jobs of strictly higher priority.
+- A worker that's free answers the tick's messages before it starts a job. So it can give its most urgent job away and start a trivial one, which adds to the count.
+- Workers don't slow down while nothing changes, and every summary and retry is simulated. So one job or outage of 4294967295 ticks can take a billion messages and over a minute, and with as long a delay, more memory than most machines have.
 - A job's submitter reaches the worker that it names at once, without the network, and sends the job's changes there too. If that worker is down, they wait for it to restart.
 - A change is held up while a worker on the job's trail is down or cut off. The jobs of a worker that's down wait for it, and nobody takes them over.
 - A cancel is final: later changes to that job are ignored. It doesn't stop a job that's running. After a crash, that job starts again only if the cancel has yet to reach its worker.
@@ -32,3 +35,17 @@
 - A job's name is one word without `#`, and is used once. A change or a cancel before its job's submission is an error.
 - A scenario's ticks, lengths of time and priorities have 32 bits, and the number of workers and `--depth` have 16. A run may go on to any later tick.
 - A generated job has a priority from 1 to 100 and takes 1 to 40 ticks. Its change or cancel comes within 100 ticks, and a generated crash lasts up to 100.
+
+In `compare`, `exchange` and `apart` follow the rules above. So does `shared`, but for messages and these:
+- The shared queue hears submissions, changes and cancels at once, whichever worker they name, even one that's down.
+- Its free workers, lowest number first, each take the most urgent waiting job. One that's down or isolated takes nothing, though an isolated one finishes its job.
+- A job that a crash interrupts waits again at once, for any worker, unless it's canceled.
+- After a start at tick T, the next comes no sooner than T + `--handout`, even if the first is interrupted. The pause doesn't hold up the first start.
+
+`compare` measures all three alike:
+- Waiting is judged after each tick's starts, and a cancel ends the wait when it's made. Each tick of it goes to the band of the job's newest priority at that tick, heard or not.
+- A band counts a job once, with its total there, if the job waited a tick or started with its newest priority in that band. So a job that's canceled in the tick of its submission is in no row, unless it starts anyway.
+- p95 is the smallest wait that at least 95% of a row's jobs don't exceed. Of jobs that tie for the worst wait, the first submitted is named.
+- Idle adds up, over every tick in which a job is left waiting, the workers that are free and neither down nor isolated.
+- `--bands` takes one or more priorities, strictly ascending, written as in a scenario, with commas and no spaces between them. A band of one priority is shown as `5..5`.
+- A figure with nothing to measure is `-`.
