@@ -1,3 +1,4 @@
+import ./helpers { Asked, asked_by, random_scenario, random_settings }
 import ./scenario { parse }
 
 // Every message takes two ticks, so with two workers nothing is left to chance.
@@ -131,66 +132,6 @@ test "an empty scenario, and one far in the future, end at once" {
   expect runs_of(["workers 3"]) == []
   expect runs_of(["workers 3", "4294967295 submit a to 3 priority 1 work 4294967295"])
     == ["a@3 4294967295-8589934590 +0"]
-}
-
-// The tests below play random scenarios, with few priorities so that ties are common, and with
-// many changes and faults.
-fn random_scenario(edit rng: random.Rng, worker_count: Int) -> Scenario {
-  var lines: List<Text> = ["workers {worker_count}"]
-  for job in 0..rng.between(1, 40) {
-    at = rng.below(30)
-    home = if rng.chance(0.6) { 1 } else { rng.between(1, worker_count) }
-    lines.push(
-      "{at} submit {job} to {home} priority {rng.between(-2, 3)} work {rng.between(1, 12)}"
-    )
-    for _ in 0..rng.below(4) {
-      lines.push("{at + rng.below(40)} change {job} priority {rng.between(-2, 3)}")
-    }
-
-    if rng.chance(0.2) { lines.push("{at + rng.below(40)} cancel {job}") }
-  }
-
-  for _ in 0..rng.below(10) {
-    fault = if rng.chance(0.6) { "crash" } else { "isolate" }
-    lines.push("{rng.below(70)} {fault} {rng.between(1, worker_count)} for {rng.between(1, 15)}")
-  }
-
-  parse(lines.join("\n")) catch _ { panic("the scenario is valid") }
-}
-
-fn random_settings(edit rng: random.Rng) -> Settings {
-  conditions = Conditions {
-    loss: [0, 10, 30, 60, 100][rng.below(5)],
-    repeat: rng.between(0, 100),
-    min_delay: 1,
-    max_delay: Ticks(rng.between(1, 10)),
-  }
-
-  Settings {
-    conditions,
-    depth: Depth(rng.between(1, 8)),
-    period: Ticks(rng.between(1, 6)),
-    seed: rng.below(1000),
-  }
-}
-
-// What the scenario's lines alone say about a job at the end of a tick.
-data Asked { priority: Int, is_canceled: Bool }
-
-fn asked_by(scenario: Scenario, tick: Tick) -> List<Asked> {
-  var asked = List<Asked>()
-  for event in scenario.events.filter(event => event.at <= tick) {
-    match event.action {
-      :submit(job, _) => asked.push(Asked { priority: job.priority, is_canceled: false })
-      :change(id, :set_priority(priority)) => if not asked[id].is_canceled {
-        asked[id].priority = priority
-      }
-      :change(id, :cancel) => asked[id].is_canceled = true
-      :crash(_, _) | :isolate(_, _) => {}
-    }
-  }
-
-  asked
 }
 
 // Counts the workers that hold the job, the handoffs that would give it to one, and its submitter

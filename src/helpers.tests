@@ -1,0 +1,66 @@
+// Random scenarios for tests to play, and what their lines alone say.
+import random
+import ./dealing { Depth }
+import ./jobs { Tick, Ticks }
+import ./network { Conditions }
+import ./scenario { Scenario, parse }
+import ./simulation { Settings }
+
+// It has few priorities, so that ties are common, and many changes and faults.
+pub fn random_scenario(edit rng: random.Rng, worker_count: Int) -> Scenario {
+  var lines: List<Text> = ["workers {worker_count}"]
+  for job in 0..rng.between(1, 40) {
+    at = rng.below(30)
+    home = if rng.chance(0.6) { 1 } else { rng.between(1, worker_count) }
+    lines.push(
+      "{at} submit {job} to {home} priority {rng.between(-2, 3)} work {rng.between(1, 12)}"
+    )
+    for _ in 0..rng.below(4) {
+      lines.push("{at + rng.below(40)} change {job} priority {rng.between(-2, 3)}")
+    }
+
+    if rng.chance(0.2) { lines.push("{at + rng.below(40)} cancel {job}") }
+  }
+
+  for _ in 0..rng.below(10) {
+    fault = if rng.chance(0.6) { "crash" } else { "isolate" }
+    lines.push("{rng.below(70)} {fault} {rng.between(1, worker_count)} for {rng.between(1, 15)}")
+  }
+
+  parse(lines.join("\n")) catch _ { panic("the scenario is valid") }
+}
+
+pub fn random_settings(edit rng: random.Rng) -> Settings {
+  conditions = Conditions {
+    loss: [0, 10, 30, 60, 100][rng.below(5)],
+    repeat: rng.between(0, 100),
+    min_delay: 1,
+    max_delay: Ticks(rng.between(1, 10)),
+  }
+
+  Settings {
+    conditions,
+    depth: Depth(rng.between(1, 8)),
+    period: Ticks(rng.between(1, 6)),
+    seed: rng.below(1000),
+  }
+}
+
+// What the scenario's lines alone say about a job at the end of a tick.
+pub data Asked { priority: Int, is_canceled: Bool }
+
+pub fn asked_by(scenario: Scenario, tick: Tick) -> List<Asked> {
+  var asked = List<Asked>()
+  for event in scenario.events.filter(event => event.at <= tick) {
+    match event.action {
+      :submit(job, _) => asked.push(Asked { priority: job.priority, is_canceled: false })
+      :change(id, :set_priority(priority)) => if not asked[id].is_canceled {
+        asked[id].priority = priority
+      }
+      :change(id, :cancel) => asked[id].is_canceled = true
+      :crash(_, _) | :isolate(_, _) => {}
+    }
+  }
+
+  asked
+}
