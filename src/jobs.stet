@@ -7,6 +7,12 @@ pub type Priority = i32  // A higher number is more urgent.
 pub type Tick = i128 where it >= 0  // A moment of simulated time.
 pub type Ticks = u32 where it >= 1  // A length of simulated time.
 
+// Returns the earlier of two ticks, where none means never.
+pub fn soonest(a: Tick?, b: Tick?) -> Tick? {
+  first = a else return b
+  min(first, b else first)
+}
+
 // A Tick has room for the latest and longest outage, followed by as many of the longest jobs as
 // there can be, one after another.
 pub proof fn the_clock_outlasts_all_the_work(at: u32, outage: Ticks, last: JobId, work: Ticks) {

@@ -96,6 +96,40 @@ pub fn Observer.count_waiting_above(self, priority: Priority) -> Size {
   ahead
 }
 
+// Returns the waiting job of the highest priority, and of several, the one submitted first.
+pub fn Observer.most_urgent(self) -> Job? {
+  claim if result is some(job) {
+    @jobs.get(job.id) == Seen { job, stage: :not_started } and not job.is_canceled
+  }
+
+  claim every id, seen in @jobs {
+    if seen.stage is :not_started and not seen.job.is_canceled {
+      result is some(job)
+        and (job.priority > seen.job.priority
+          or (job.priority == seen.job.priority and job.id <= id))
+    }
+  }
+
+  @jobs[(try @shared_queue.first()).key.job].job
+}
+
+// Returns the jobs that a cancel kept from finishing. Call it once nothing is left to happen.
+pub fn Observer.canceled(self) -> List<JobId> {
+  // This holds only because of the check below.
+  claim every id, seen in @jobs {
+    seen.stage is :finished or (seen.job.is_canceled and result.has(id))
+  }
+
+  var canceled = List<JobId>()
+  for id, seen in @jobs {
+    if seen.stage is :finished { continue }
+    if not seen.job.is_canceled { panic("a job was lost") }
+    canceled.push(id)
+  }
+
+  canceled
+}
+
 fn Observer.advance(edit self, id: JobId, from: Stage, to: Stage) {
   seen = @jobs[id]
   if seen.stage != from {

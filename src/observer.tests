@@ -32,3 +32,13 @@ test "a job stops waiting when it starts, and waits again if it's interrupted" {
   observer.finish(0)
   expect observer.count_waiting_above(0) == 0
 }
+
+test "the most urgent job is the first submitted of those that wait at the highest priority" {
+  var observer = observer_of([3, 5, 5])
+  expect observer.most_urgent() == job(1, 5)
+  observer.start(1)
+  observer.submit(job(2, 5).changed(:cancel))
+  expect observer.most_urgent() == job(0, 3)
+  observer.start(0)
+  expect observer.most_urgent() is none
+}

@@ -209,17 +209,10 @@ fn Simulation.send_and_set_alarm(edit self, id: WorkerId) {
 }
 
 fn Simulation.outcome(self) -> Outcome {
-  // This holds only because of the check below.
+  // This holds only because the observer checks it.
   claim every id, seen in @observer.jobs {
     seen.stage is :finished or (seen.job.is_canceled and result.canceled.has(id))
   }
 
-  var canceled = List<JobId>()
-  for id, seen in @observer.jobs {
-    if seen.stage is :finished { continue }
-    if not seen.job.is_canceled { panic("a job was lost") }
-    canceled.push(id)
-  }
-
-  Outcome { runs: @runs, canceled, traffic: @network.traffic }
+  Outcome { runs: @runs, canceled: @observer.canceled(), traffic: @network.traffic }
 }
