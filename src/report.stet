@@ -50,10 +50,9 @@ fn notes(run: Run) -> List<Text> {
 }
 
 pub fn summary(outcome: Outcome) -> Text uses nothing {
-  finished = outcome.runs.count(run => run.ending is :finished)
+  finished = outcome.count_finished()
   despite_cancel = outcome.runs.count(run => run.ending is :finished and run.is_canceled)
-  last_end = outcome.runs.last_where(run => run.ending is :finished)?.ended_at
-  by_when = if last_end is some(tick) { " by tick {tick}" } else { "" }
+  by_when = if outcome.last_finish() is some(tick) { " by tick {tick}" } else { "" }
   counts = outcome.runs.map(run => run.start.more_urgent)
   in_order = counts.count(count => count == 0)
   traffic = outcome.traffic

@@ -29,6 +29,12 @@ pub data Outcome {
   traffic: Traffic,
 }
 
+pub fn Outcome.count_finished(self) -> Size { @runs.count(run => run.ending is :finished) }
+
+pub fn Outcome.last_finish(self) -> Tick? {
+  @runs.last_where(run => run.ending is :finished)?.ended_at
+}
+
 data Machine { worker: Worker, outage: Outage? = none }
 
 // `held` is what has been submitted to the worker while it's down.
