@@ -1,5 +1,8 @@
-// Words an outcome for people.
+// Words an outcome, or a comparison, for people.
 import unicode
+import ./bands { Bands }
+import ./comparison { Figures, Spread, Way }
+import ./jobs { Tick }
 import ./simulation { Outcome, Run }
 
 // Lists the runs in the order that they ended, and then the canceled jobs. Only a finished run has
@@ -72,5 +75,58 @@ pub fn summary(outcome: Outcome) -> Text uses nothing {
 fn spread(counts: [Size]) -> Text {
   worst = counts.max() else return "nothing started"
   total = counts.sum()
-  "{total} in all, mean {(F64(total) / F64(counts.size)).to_fixed(2)}, worst {worst}"
+  "{total} in all, mean {mean(total, counts.size)}, worst {worst}"
+}
+
+fn mean(total: Int, count: Size) -> Text { (F64(total) / F64(count)).to_fixed(2) }
+
+// Past this total, a float may have too few digits to get a mean's hundredths right.
+const max_float_total = 1 << 44
+
+fn mean_wait(total: Tick, count: Size) -> Text {
+  if total <= max_float_total { return mean(Int(total), count) }
+  hundredths = (100 * total + count / 2) / count
+  "{hundredths / 100}.{Int(hundredths % 100).zero_pad(2)}"
+}
+
+// Lists each band from the highest down, and then `all`, with a row for each way.
+pub fn waits(ways: [Figures], bands: Bands, job_names: [Text]) -> Text uses nothing {
+  var rows: List<List<Text>> = [["priority", "queues", "jobs", "mean", "p95", "worst", "worst job"]]
+  if not bands.cuts.is_empty() {
+    for band in reverse 0..bands.count() {
+      for figures in ways {
+        rows.push(wait_row(bands.label(band), figures.way, figures.by_band[band], job_names))
+      }
+    }
+  }
+
+  for figures in ways {
+    rows.push(wait_row("all", figures.way, figures.all, job_names))
+  }
+
+  unicode.format_table(rows, [:left, :left, :right, :right, :right, :right])
+}
+
+fn wait_row(label: Str, way: Way, measured: Spread?, job_names: [Text]) -> List<Text> {
+  some(Spread { jobs, total, p95, worst, worst_job }) =
+    measured else return [label, way.name, "0", "-", "-", "-", "-"]
+  [label, way.name, "{jobs}", mean_wait(total, jobs), "{p95}", "{worst}", job_names[worst_job]]
+}
+
+pub fn totals(ways: [Figures]) -> Text uses nothing {
+  var rows: List<List<Text>> = [
+    ["queues", "finished", "by tick", "more urgent", "idle", "messages"],
+  ]
+  for figures in ways {
+    rows.push([
+      figures.way.name,
+      "{figures.finished}",
+      if figures.last_finish is some(tick) { "{tick}" } else { "-" },
+      if figures.starts > 0 { mean(figures.more_urgent, figures.starts) } else { "-" },
+      "{figures.idle}",
+      "{figures.messages}",
+    ])
+  }
+
+  unicode.format_table(rows, [:left, :right, :right, :right, :right, :right])
 }

@@ -42,3 +42,44 @@ test "an interrupted run counts as a start, but not as a finished job" {
     "messages     9 sent, 2 repeated, 3 lost",
   ]
 }
+
+fn figures_with(spread: Spread?) -> Figures {
+  Figures {
+    way: :apart,
+    by_band: [none, spread],
+    all: spread,
+    finished: 2,
+    last_finish: 30,
+    starts: 4,
+    more_urgent: 5,
+    idle: 7,
+    messages: 9,
+  }
+}
+
+test "bands are listed from the highest down, with dashes where no job counts" {
+  figures = figures_with(Spread { jobs: 3, total: 20, p95: 11, worst: 12, worst_job: 1 })
+  bands = Bands.read("5") else panic("the bands are valid")
+  expect waits([figures], bands, ["a", "b"]).lines() == [
+    "priority  queues  jobs  mean  p95  worst  worst job",
+    ">=5       apart      3  6.67   11     12  b",
+    "<5        apart      0     -    -      -  -",
+    "all       apart      3  6.67   11     12  b",
+  ]
+}
+
+test "the mean more urgent count goes by starts, which can be there without a finish" {
+  unfinished = Figures { ..figures_with(none), finished: 0, last_finish: none }
+  expect totals([figures_with(none), unfinished]).lines() == [
+    "queues  finished  by tick  more urgent  idle  messages",
+    "apart          2       30         1.25     7         9",
+    "apart          0        -         1.25     7         9",
+  ]
+}
+
+test "a mean wait is rounded as a run's mean is, and keeps its hundredths however long it is" {
+  expect mean_wait(1, 8) == "0.13" and mean_wait(201, 200) == mean(201, 200)
+  expect mean_wait(max_float_total + 1, 8) == "2199023255552.13"
+  expect mean_wait(3 * (1 << 60) + 2, 3) == "1152921504606846976.67"
+  expect mean_wait(1000 * i128(1 << 60) - 1, 1000) == "1152921504606846976.00"
+}
