@@ -2,11 +2,13 @@
 import cli
 import io
 import system
+import ./bands { Bands }
+import ./comparison
 import ./dealing { Depth }
 import ./jobs { Ticks }
 import ./network { Conditions, Percent }
 import ./report
-import ./scenario
+import ./scenario { Scenario }
 import ./simulation { Settings }
 import ./workload { Workload }
 
@@ -14,7 +16,8 @@ import ./workload { Workload }
 // order of one shared queue.
 type Command =
   | run(scenario: cli.FileOrDash, RunOptions)  // play a scenario file, or - for standard input
-  | generate(Workload)                         // print a random scenario
+  | compare(scenario: cli.FileOrDash, CompareOptions)  // compare its waits with one shared queue's
+  | generate(Workload)  // print a random scenario
 
 data RunOptions {
   summary: Bool,         // print only the totals
@@ -28,9 +31,32 @@ data RunOptions {
   seed: Int = 1,         // chooses the faults and the peers
 } where min_delay <= max_delay, "--min-delay is above --max-delay"
 
+data CompareOptions {
+  bands: Bands?,         // divide the waits at these priorities, as in 50,90
+  handout: u32 = 0,      // fewest ticks between the shared queue's starts
+  depth: Depth = 8,      // how many jobs a summary lists and a deal shares out
+  period: Ticks = 5,     // ticks between one worker's summaries
+  loss: Percent = 10,    // chance that a message is lost
+  repeat: Percent = 5,   // chance that a message is repeated
+  min_delay: Ticks = 1,  // fewest ticks that a message takes
+  max_delay: Ticks = 3,  // most ticks that a message takes
+  seed: Int = 1,         // chooses the faults and the peers
+} where min_delay <= max_delay, "--min-delay is above --max-delay"
+
 Command is cli.Cli
 
 RunOptions is cli.Cli {
+  depth as "--depth JOBS"
+  period as "--period TICKS"
+  loss as "--loss PERCENT"
+  repeat as "--repeat PERCENT"
+  min_delay as "--min-delay TICKS"
+  max_delay as "--max-delay TICKS"
+}
+
+CompareOptions is cli.Cli {
+  bands as "--bands PRIORITIES"
+  handout as "--handout TICKS"
   depth as "--depth JOBS"
   period as "--period TICKS"
   loss as "--loss PERCENT"
@@ -53,13 +79,24 @@ fn RunOptions.settings(self) -> Settings {
   }
 }
 
-fn run(file: Path?, options: RunOptions) -> u8 {
+fn CompareOptions.settings(self) -> Settings {
+  CompareOptions { depth, period, loss, repeat, min_delay, max_delay, seed, .. } = self
+  Settings { conditions: Conditions { loss, repeat, min_delay, max_delay }, depth, period, seed }
+}
+
+// Reads a scenario, has `write` print a report on it, and returns the exit code.
+fn report_on(file: Path?, write: fn(Scenario) fails io.Error) -> u8 {
   bytes = io.reader_or_stdin(file).read_all() catch e { return io.report(2, "urgent: {e}") }
   text = bytes.utf8() else return io.report(1, "urgent: the scenario isn't UTF-8 text")
   script = scenario.parse(text) catch e {
     return io.report(1, "urgent: line {e.number}: {system.unquoted_line(e.problem.message)}")
   }
 
+  write(script) catch e { return report_lost_output(e) }
+  0
+}
+
+fn run(script: Scenario, options: RunOptions) {
   outcome = simulation.play(script, options.settings())
   io.with_stdout(add => {
     if not options.summary {
@@ -67,11 +104,16 @@ fn run(file: Path?, options: RunOptions) -> u8 {
     }
 
     add(report.summary(outcome))
-  }) catch e {
-    return report_lost_output(e)
-  }
+  })
+}
 
-  0
+fn compare(script: Scenario, options: CompareOptions) {
+  divided = options.bands else Bands.undivided()
+  ways = comparison.compare(script, options.settings(), options.handout, divided)
+  io.with_stdout(add => {
+    add(report.waits(ways, divided, script.job_names) + "\n")
+    add(report.totals(ways))
+  })
 }
 
 fn generate(workload: Workload) -> u8 {
@@ -87,7 +129,8 @@ fn report_lost_output(e: io.Error) -> u8 { io.report(3, "urgent: output was lost
 fn main() -> u8 {
   command = cli.read<Command>("urgent") catch e { return cli.report(e) }
   match command {
-    :run(file, options) => run(file.path(), options)
+    :run(file, options) => report_on(file.path(), script => run(script, options))
+    :compare(file, options) => report_on(file.path(), script => compare(script, options))
     :generate(workload) => generate(workload)
   }
 }
