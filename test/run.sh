@@ -32,4 +32,6 @@ expect_text out usage
 if [ -w /dev/full ]; then
   expect_exit 3 sh -c '"$PROGRAM" generate > /dev/full'
   expect_text err 'output was lost'
+  expect_exit 3 sh -c '"$PROGRAM" compare in > /dev/full'
+  expect_text err 'output was lost'
 fi
