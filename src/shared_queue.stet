@@ -34,7 +34,7 @@ type SharedQueue {
   claim every _, start in @running { start.more_urgent == 0 }
   claim every run in @runs { run.start.more_urgent == 0 }
 
-  // Only `start_next` starts a job or a pause.
+  // No other method starts a job or a pause, and these two say which they start.
   claim every method { @handout == old @handout }
   claim every method except [start_next, play_tick] {
     @paused_until == old @paused_until
@@ -54,14 +54,13 @@ spec fn SharedQueue.could_start(self) -> Bool {
     and any id in 0..@roster.workers.size { @is_idle(id) }
 }
 
+// Whether no waiting job has a higher priority, or the same one and an earlier submission.
 spec fn is_most_urgent(job: Job, observer: Observer) -> Bool {
-  observer.jobs.get(job.id) == Seen { job, stage: :not_started }
-    and not job.is_canceled
-    and every id, other in observer.jobs {
-      if other.stage is :not_started and not other.job.is_canceled {
-        other.job.priority < job.priority or (other.job.priority == job.priority and id >= job.id)
-      }
+  every id, other in observer.jobs {
+    if other.stage is :not_started and not other.job.is_canceled {
+      other.job.priority < job.priority or (other.job.priority == job.priority and id >= job.id)
     }
+  }
 }
 
 pub fn play(scenario: Scenario, handout: u32) -> Outcome uses nothing {
@@ -98,6 +97,27 @@ fn SharedQueue.play_tick(edit self, now: Tick) {
   claim @roster.now == now and not @could_start()
   claim every _, start in @running { start.at + start.job.work > now }
 
+  // No waiting job is more urgent than one that has just started, and only a start begins a pause.
+  claim every id, start in @running {
+    (old @running).get(id) == start or is_most_urgent(start.job, @observer)
+  }
+
+  claim @paused_until == old @paused_until
+    or (@paused_until == now + @handout and any _, start in @running { start.at == now })
+
+  @catch_up(now)
+  while @start_next() is not none {
+    invariant @roster.now == now and every _, start in @running { start.at + start.job.work > now }
+    invariant every id, start in @running {
+      (old @running).get(id) == start or is_most_urgent(start.job, @observer)
+    }
+  }
+}
+
+// Does all that comes before a tick's starts.
+fn SharedQueue.catch_up(edit self, now: Tick) {
+  claim @roster.now == now and every _, start in @running { start.at + start.job.work > now }
+
   @roster.advance(now)
   while @finishes.first()?.key is some(finish) and finish.at <= now {
     invariant @roster.now == now
@@ -110,10 +130,6 @@ fn SharedQueue.play_tick(edit self, now: Tick) {
 
     @apply(event.action)
     @events_done += 1
-  }
-
-  while @start_next() is not none {
-    invariant @roster.now == now and every _, start in @running { start.at + start.job.work > now }
   }
 }
 
@@ -138,6 +154,8 @@ fn SharedQueue.start_next(edit self) -> WorkerId? {
     (old self).is_idle(id)
       and (every lower in 0..id { not (old self).is_idle(lower) })
       and @running.get(id) is some(start)
+      and (old @observer).jobs.get(start.job.id) == Seen { job: start.job, stage: :not_started }
+      and not start.job.is_canceled
       and is_most_urgent(start.job, old @observer)
       and start.at == @roster.now
       and old @paused_until <= start.at
