@@ -1,6 +1,6 @@
 # urgent
 
-Simulates workers with private priority queues that exchange their best waiting jobs over an unreliable network. It reports the completion order, and how many more urgent jobs were waiting at each start. With one shared queue, that number would always be 0.
+Simulates workers with private priority queues that exchange their best waiting jobs over an unreliable network. It reports the completion order, and how many more urgent jobs were waiting at each start. With one shared queue, that number would always be 0. It also compares how long jobs wait with how long they would in that queue.
 
 Build it with `stet build -o tmp/urgent`, and then:
 
@@ -30,6 +30,35 @@ To see what the exchanges are worth on 1,000 random jobs, compare these. The mea
 
 A run's time goes by its events and messages: a million jobs took 31 million messages, in 13 seconds and 700 MB. Summaries and retries go on all through a long job or outage, so if yours last for millions of ticks, raise `--period` and `--max-delay` to match.
 
+## Comparing with one shared queue
+
+`compare` plays a scenario three ways: `shared`, where the same workers draw on one queue without messages, `exchange`, as `run` does, and `apart`, as `run --no-exchange` does.
+
+    $ tmp/urgent compare examples/next-door.txt --bands 7
+    priority  queues    jobs   mean  p95  worst  worst job
+    >=7       shared       4   3.75   10     10  refunds
+    >=7       exchange     4  10.00   25     25  refunds
+    >=7       apart        4  13.75   30     30  refunds
+    <7        shared       5  18.40   30     30  cleanup
+    <7        exchange     5  13.40   30     30  cleanup
+    <7        apart        5  16.00   40     40  invoices
+    all       shared       8  13.38   30     30  cleanup
+    all       exchange     8  13.38   30     30  cleanup
+    all       apart        8  16.88   40     40  invoices
+
+    queues    finished  by tick  more urgent  idle  messages
+    shared           7       40         0.00     0         0
+    exchange         7       40         0.50     0        33
+    apart            8       50         1.22     1         0
+
+The first table gives the ticks that jobs waited. The second gives the mean more urgent count, and as `idle`, the ticks that available workers spent free while a job waited. NOTES.md has the exact rules.
+
+It takes `run`'s options, except `--summary` and `--no-exchange`, and has the same exit codes. It adds two:
+- `--bands 50,90` divides the waits among the priorities `>=90`, `50..89` and `<50`. Each tick goes to the band that the job was in at the time.
+- `--handout TICKS` makes the shared queue a bottleneck, which starts at most one job in that many ticks.
+
+It takes no longer than about three runs: on a million jobs, 26 seconds where `run` took 19, and about as much memory.
+
 ## Scenarios
 
 Each event begins with its tick, and they may be written in any order. A higher priority is more urgent.
@@ -46,6 +75,8 @@ Each event begins with its tick, and they may be written in any order. A higher 
 A worker with jobs waiting sends a summary of its leading ones to a random peer. The peer merges that with its own, deals the most urgent ones alternately, hands over its part and requests the rest (src/worker.stet, src/dealing.stet).
 
 To hand a job over, a worker gives it up on disk, and then sends a numbered handoff until a receipt comes. A change or a cancel follows the job's trail in the same way (src/ledger.stet).
+
+`compare` measures each way afterward, by going over the scenario and its runs again (src/replay.stet).
 
 ## What's proved
 
@@ -68,10 +99,23 @@ These stop at the worker's outbox and its timer. They don't say how long a retry
 
 **The count** (src/observer.stet). The observer keeps each submission, change, cancel, start, finish and interruption that it's told of, and changes nothing else. Its count of more urgent waiting jobs is exact for those. Telling it is only tested, against a count made from the scenario and the list of runs.
 
+**The shared queue** (src/shared_queue.stet, src/roster.stet):
+- Each start is of the most urgent waiting job, by the lowest worker that's free and neither down nor isolated. So its more urgent count is always 0.
+- After a tick's starts, no such worker is left while a job waits, unless a handout's pause is on. Only a start begins a pause, which lasts just `--handout` ticks, and nothing starts during it.
+- It skips no tick that has an event, or the end of a job, an outage, an isolation or a pause.
+
+These go by the jobs and absences that it has on record. That it records the scenario's events, finishes and interruptions rightly is only tested, against a model that plays every tick.
+
+**The waits** (src/tally.stet, src/bands.stet, src/comparison.stet):
+- Each tick is counted once for each waiting job in `all` and in the one band that holds its priority, and nowhere else. So a job's waits in the bands add up to its wait in `all`. A row counts a job only once it has waited or started there, and nothing that happens later loses or moves a tick.
+- A row's number of jobs, total wait, p95, worst wait and worst job are exact for those waits.
+
+Those hold for the changes, starts and ends that the tally is told of. Telling it, and counting idle workers, are only tested, in all three ways, against a count made a tick at a time.
+
 The compiler also checks that reading a scenario, playing it and wording the report use no clock or other outside source, so the same scenario, options and seed give the same report.
 
 ## What's only tested or checked
 
-The simulation that drives the workers is only tested: that it passes on their submissions and messages and makes none up, wakes them on time and records their starts, and that every run ends. Ownership, each start, outboxes and timers are tested at every tick of random scenarios. Tests also cover the time between retries, the network, the options, reading and generating scenarios, the report, and that an event takes no longer after many jobs (test/growth.sh).
+The simulation that drives the workers is only tested: that it passes on their submissions and messages and makes none up, wakes them on time and records their starts, and that every run ends. Ownership, each start, outboxes and timers are tested at every tick of random scenarios. Tests also cover the time between retries, the network, the options, reading and generating scenarios, the reports and their means, that an event takes no longer after many jobs (test/growth.sh), and `compare` on a million jobs and at its limits (test/compare.sh).
 
-Every run checks that no job starts while it's running or after it has finished, that each job ends up finished or canceled, and that a worker never sets a retry for earlier than one that's waiting. The proof about its timer relies on that last check.
+Every run, in all three ways, checks that no job starts while it's running or after it has finished, and that each job ends up finished or canceled. It also checks that a worker never sets a retry for earlier than one that's waiting. The proof about its timer relies on that last check.

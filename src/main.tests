@@ -368,3 +368,25 @@ test "compare's exchange and apart are run's, with the same options and defaults
     }
   })
 }
+
+test "the README's comparison" with scenarios {
+  with_tool(() => {
+    expect run_command("compare next-door.txt --bands 7") == printed("""
+      priority  queues    jobs   mean  p95  worst  worst job
+      >=7       shared       4   3.75   10     10  refunds
+      >=7       exchange     4  10.00   25     25  refunds
+      >=7       apart        4  13.75   30     30  refunds
+      <7        shared       5  18.40   30     30  cleanup
+      <7        exchange     5  13.40   30     30  cleanup
+      <7        apart        5  16.00   40     40  invoices
+      all       shared       8  13.38   30     30  cleanup
+      all       exchange     8  13.38   30     30  cleanup
+      all       apart        8  16.88   40     40  invoices
+
+      queues    finished  by tick  more urgent  idle  messages
+      shared           7       40         0.00     0         0
+      exchange         7       40         0.50     0        33
+      apart            8       50         1.22     1         0
+      """)
+  })
+}
