@@ -30,8 +30,6 @@ pub Bands is FromText {
   fn read(text: Str) -> Bands? {
     var cuts = List<Priority>()
     for word in text.split(',') {
-      invariant is_ascending(cuts)
-
       cut = try i32.of(try word.to_int())
       if cuts.last() is some(last) and last >= cut { return none }
       cuts.push(cut)

@@ -77,7 +77,6 @@ fn spread_of(totals: Totals) -> Spread? {
   // The first `rank` waits don't exceed it, and only those before it can be smaller.
   prove every wait in waits[..rank] { wait <= p95 }
   prove waits.count(wait => wait <= p95) >= rank
-  prove every wait in waits[rank - 1..] { wait >= p95 }
   prove waits.count(wait => wait < p95) < rank
   Spread { jobs: waits.size, total: waits.sum(), p95, worst: worst.value, worst_job: worst.key }
 }

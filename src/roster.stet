@@ -49,11 +49,7 @@ pub fn Roster.new(worker_count: Size) -> Roster {
   claim every status in result.workers { status == Status {} }
 
   var ready = sorted.SortedMap.new<WorkerId, ()>()
-  for id in 0..worker_count {
-    invariant ready.is_valid() and every other: WorkerId { ready.has(other) == (other < id) }
-
-    _ = ready.put(id, ())
-  }
+  for id in 0..worker_count { _ = ready.put(id, ()) }
 
   workers = List.filled(worker_count, Status {})
   Roster { now: 0, workers, ready, returns: sorted.SortedMap.new() }

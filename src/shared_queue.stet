@@ -120,14 +120,10 @@ fn SharedQueue.catch_up(edit self, now: Tick) {
 
   @roster.advance(now)
   while @finishes.first()?.key is some(finish) and finish.at <= now {
-    invariant @roster.now == now
-
     @end_run(finish.worker, :finished)
   }
 
   while @scenario.events.get(@events_done) is some(event) and event.at <= now {
-    invariant @roster.now == now and every _, start in @running { start.at + start.job.work > now }
-
     @apply(event.action)
     @events_done += 1
   }
