@@ -1,7 +1,7 @@
 # Notes
 
 ## Open questions about the spec
-None.
+- With `--failover`, what should the next worker do with a change or a cancel of a job that it has never heard of? The ticket says only that it "takes it from there". For now it relays it to the job's own worker, as below. So a cancel of a job in a down worker's queue can come a few ticks after the restart, and too late, where without the option it comes in time. And a job that has moved to a third worker hears nothing until that restart.
 
 ## Rules that must always hold
 1. Two workers are never entitled to start the same job at once, even during an exchange or a restart, and no job finishes twice.
@@ -13,6 +13,8 @@ None.
 7. The same scenario, options and seed always give the same report.
 8. The shared queue always starts the most urgent waiting job, and never leaves a worker idle except during a handout's pause.
 9. Waits are exact: each tick that a job waits is counted once in `all`, and in just one band.
+10. With `--failover`, a new job is held for a restart only if every worker is down when it's submitted.
+11. Without `--failover`, no line goes to any worker but its own.
 
 ## Other rules that a user would notice
 - The right to start a traveling job passes to the receiver as soon as the sender writes the move down. The receiver can't use it until the job arrives, so "the most urgent job it owns" means among those that have arrived.
@@ -21,7 +23,7 @@ None.
 - An older job of equal priority goes first in a queue, but isn't "more urgent": the report counts only jobs of strictly higher priority.
 - A worker that's free answers the tick's messages before it starts a job. So it can give its most urgent job away and start a trivial one, which adds to the count.
 - Workers don't slow down while nothing changes, and every summary and retry is simulated. So one job or outage of 4294967295 ticks can take a billion messages and over a minute, and with as long a delay, more memory than most machines have.
-- A job's submitter reaches the worker that it names at once, without the network, and sends the job's changes there too. If that worker is down, they wait for it to restart.
+- A job's submitter reaches the worker that it names at once, without the network, and sends the job's changes there too. If that worker is down, they wait for it to restart, unless `--failover` is given.
 - A change is held up while a worker on the job's trail is down or cut off. The jobs of a worker that's down wait for it, and nobody takes them over.
 - A cancel is final: later changes to that job are ignored. It doesn't stop a job that's running. After a crash, that job starts again only if the cancel has yet to reach its worker.
 - A change or a cancel of a job that has finished does nothing, and isn't counted as too late.
@@ -36,7 +38,16 @@ None.
 - A scenario's ticks, lengths of time and priorities have 32 bits, and the number of workers and `--depth` have 16. A run may go on to any later tick.
 - A generated job has a priority from 1 to 100 and takes 1 to 40 ticks. Its change or cancel comes within 100 ticks, and a generated crash lasts up to 100.
 
-In `compare`, `exchange` and `apart` follow the rules above. So does `shared`, but for messages and these:
+With `--failover`:
+- A submission, a change or a cancel whose worker is down goes to the next one that's up, counting upward and going round, with no message and no delay. An isolated worker is up. Down is judged as the line happens, in the order within a tick that's given above.
+- If every worker is down, the line waits for its own worker, even if another restarts sooner. What another worker has taken isn't given to the first at its restart.
+- A new job counts as submitted to the worker that took it, with no move and the same place among equal priorities. That's its own worker from then on, where its changes go first.
+- The worker that takes a change or a cancel applies it if it has the job, and sends it along the trail if it has had the job. Otherwise it relays it to the job's own worker, and remembers it in case the job arrives first.
+- A relay is a handoff that moves nothing. It's counted, lost and sent again like any other, all through the outage, and with `--no-exchange` too.
+- With `--loss 100` a relay never arrives. The run then ends with its last event, job or outage, and counts the messages up to that tick.
+- A second cancel goes to a worker as the first did. A priority change after a cancel goes to none.
+
+In `compare`, `exchange` and `apart` follow the rules above. So does `shared`, but for messages, `--failover` and these:
 - The shared queue hears submissions, changes and cancels at once, whichever worker they name, even one that's down.
 - Its free workers, lowest number first, each take the most urgent waiting job. One that's down or isolated takes nothing, though an isolated one finishes its job.
 - A job that a crash interrupts waits again at once, for any worker, unless it's canceled.
