@@ -14,7 +14,7 @@ pub type Cluster {
   watched: JobId,
   // Each version of the job that its submitter has made.
   versions: List<Job>,
-  // The worker that the job is submitted to, and then each that it's given to.
+  // The worker that the job is submitted to, its home, and then each that it's given to.
   route: List<WorkerId>,
 }
   claim every id, worker in @workers { worker.ledger.worker == id }
@@ -35,7 +35,7 @@ pub type Cluster {
     }
   }
 
-  // Records all agree with the one route.
+  // Records all agree with the one route, and a relay leads to its start.
   claim every id, worker in @workers {
     if worker.ledger.records.get(@watched) is some(record) { is_on_route(record, id, @route) }
   }
@@ -47,7 +47,7 @@ pub type Cluster {
   claim every worker in @workers {
     if worker.ledger.records.get(@watched) is some(record) and record.place is :sent(to) {
       to < @workers.size
-        and has_reached(@workers[to].ledger, @watched, record.moves + 1, record.job.version)
+        and has_reached(@workers[to].ledger, @watched, record.next_move(), record.job.version)
     }
   }
 
@@ -88,14 +88,22 @@ spec fn is_true(
 spec fn is_one_of(job: Job, versions: [Job]) -> Bool { versions.get(job.version) == job }
 
 spec fn is_on_route(record: Record, worker: Int, route: [WorkerId]) -> Bool {
-  record.moves < route.size and route[record.moves] == worker and match record.place {
-    :sending(to) | :sent(to) => record.moves + 1 < route.size and route[record.moves + 1] == to
-    :waiting | :running | :finished | :dropped => record.moves + 1 == route.size
+  is_at_its_stop = if record.moves is some(moves) {
+    route.get(moves) == worker
+  } else {
+    route.get(0) != worker
+  }
+
+  is_at_its_stop and match record.place {
+    :sending(to) | :sent(to) => route.get(record.next_move()) == to
+    :waiting | :running | :finished | :dropped => record.next_move() == route.size
   }
 }
 
 spec fn has_reached(ledger: Ledger, id: JobId, moves: Int, version: Int) -> Bool {
-  ledger.records.get(id) is some(record) and record.moves >= moves and record.job.version >= version
+  ledger.records.get(id) is some(record)
+    and record.next_move() > moves
+    and record.job.version >= version
 }
 
 // Whether the job is waiting or running at this worker, or has ended there.
@@ -122,7 +130,7 @@ pub fn Cluster.change(edit self, change: Change) {
   if not job.is_canceled { @versions.push(job.changed(change)) }
 }
 
-// Every version goes to the same worker, though they may arrive late, twice or out of order.
+// Versions may reach the job's home late, twice or out of order.
 pub fn Cluster.submit(edit self, version: Size, now: Tick) {
   require version < @versions.size
 
@@ -133,10 +141,27 @@ pub fn Cluster.submit(edit self, version: Size, now: Tick) {
   @workers[@route[0]].submit(@versions[version], now)
 }
 
+// Any version may also be given to any other worker, whether or not the home is down.
+pub fn Cluster.relay(edit self, id: WorkerId, version: Size, now: Tick) {
+  require id < @workers.size, id != @route[0], version < @versions.size
+
+  claim if version == @versions.size - 1 {
+    @workers[id].ledger.records.get(@watched)?.job == @newest()
+  }
+
+  @workers[id].relay(@versions[version], @route[0], now)
+}
+
 pub fn Cluster.submit_another(edit self, id: WorkerId, job: Job, now: Tick) {
   require id < @workers.size, job.id != @watched
 
   @workers[id].submit(job, now)
+}
+
+pub fn Cluster.relay_another(edit self, id: WorkerId, job: Job, home: WorkerId, now: Tick) {
+  require id < @workers.size, id != home, job.id != @watched
+
+  @workers[id].relay(job, home, now)
 }
 
 pub fn Cluster.send(edit self, id: WorkerId) {
@@ -203,7 +228,7 @@ pub proof fn no_job_is_lost(cluster: Cluster) {
     or (last >= 1
       and cluster.workers[cluster.route[last - 1]].ledger.records.get(cluster.watched)
         is some(record)
-      and record.moves + 1 == last
+      and record.next_move() == last
       and record.place == :sending(cluster.route[last]))
 }
 
@@ -241,7 +266,7 @@ pub proof fn changes_reach_the_owner(cluster: Cluster, id: WorkerId) {
   }
 
   decreases cluster.route.size
-    - (cluster.workers[id].ledger.records.get(cluster.watched)?.moves else 0)
+    - (cluster.workers[id].ledger.records.get(cluster.watched)?.next_move() else 0)
 
   if cluster.workers[id].ledger.records.get(cluster.watched)?.place is some(:sent(to)) {
     changes_reach_the_owner(cluster, to)

@@ -27,3 +27,31 @@ test "a job moves, and a late change follows it through a restart and repeated m
     Record { job: changed, moves: 1, place: :finished },
   ]
 }
+
+test "a change that a third worker takes reaches the job by way of its home" {
+  // Only the first two exchange jobs, so the third never has this one.
+  policy = Policy { worker_count: 2, depth: 4, period: 100, retry_after: 1 }
+  var cluster = Cluster.new(policy, [1, 2, 3], Job { id: 0, work: 1, priority: 1 }, 0)
+  cluster.submit(0, 0)
+  for now in 0..8 {
+    if now == 4 {
+      cluster.change(:cancel)
+      cluster.relay(2, 1, now)
+    }
+
+    for id in 0..3 {
+      cluster.run_timers(id, now)
+      cluster.send(id)
+    }
+
+    for index in 0..cluster.network.size { cluster.deliver(index, now) }
+    cluster.start(1)
+  }
+
+  canceled = Job { id: 0, work: 1, priority: 1, is_canceled: true, version: 1 }
+  expect cluster.workers.map(worker => worker.ledger.records[0]) == [
+    Record { job: canceled, moves: 0, place: :sent(1) },
+    Record { job: canceled, moves: 1, place: :running },
+    Record { job: canceled, moves: none, place: :sent(0) },
+  ]
+}

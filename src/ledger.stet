@@ -7,6 +7,9 @@
 //
 // A change travels the same way. A worker that hears a newer version of a job that has left sends
 // its last handoff again, with that version in it.
+//
+// A worker may also be given a change to a job that it has never had. It relays that to the job's
+// home, where the trail begins, by a handoff of move 0, which gives the home only what it's due.
 import sorted
 import ./jobs { Job, JobId, Urgency, WorkerId, is_in_order, newest }
 
@@ -19,8 +22,14 @@ pub type Place =
   | sending(WorkerId)  // It has left, and the receiver has yet to confirm this version.
   | sent(WorkerId)
 
-// `moves` is how many times the job had moved when it last came to this worker.
-pub data Record { job: Job, moves: Size, place: Place }
+// `moves` is how many times the job had moved when it last came to this worker. It's none if the
+// job has never been here, and then `place` says how far the relay to its home has got.
+pub data Record { job: Job, moves: Size?, place: Place }
+
+// Returns the number of the handoff that this worker would send of the job.
+pub fn Record.next_move(self) -> Int {
+  if @moves is some(moves) { moves + 1 } else { 0 }
+}
 
 // Only a ledger can make these two, so other code can't alter one. But a spare ledger makes them as
 // well as a worker's own does, so deliver only those that a worker has sent.
@@ -45,6 +54,11 @@ pub type Ledger {
   // A job that's known to be canceled is never left waiting.
   claim every _, record in @records { not (record.place is :waiting and record.job.is_canceled) }
 
+  // A job that has never come here is never this worker's to start.
+  claim every _, record in @records {
+    if record.moves is none { record.place is :sending(_) | :sent(_) }
+  }
+
   // At most one job is running.
   claim every id, record in @records { (record.place is :running) == (@running == id) }
   claim if @running is some(id) { @records.has(id) }
@@ -67,8 +81,8 @@ pub type Ledger {
 
   claim every method { follows(self, old self) }
 
-  // A worker makes up no job and no version. These two keep only the one that they're given.
-  claim every method except [submit, receive] { has_same_jobs(self, old self) }
+  // A worker makes up no job and no version. These three keep only the one that they're given.
+  claim every method except [submit, relay, receive] { has_same_jobs(self, old self) }
 
 // Whether no record is forgotten, no version is replaced by an older one, an ended job stays ended,
 // and a job ends only by running or by being canceled.
@@ -123,7 +137,7 @@ pub spec fn Ledger.owes(self, handoff: Handoff) -> Bool {
     and record.place == :sending(handoff.to)
     and handoff.from == @worker
     and handoff.job == record.job
-    and handoff.moves == record.moves + 1
+    and handoff.moves == record.next_move()
 }
 
 pub fn Ledger.new(worker: WorkerId) -> Ledger {
@@ -182,6 +196,33 @@ pub fn Ledger.submit(edit self, job: Job) {
   store(edit @records, edit @queue, edit @sending, record)
 }
 
+// Takes in a version of a job that was submitted to another worker, its home.
+pub fn Ledger.relay(edit self, job: Job, home: WorkerId) {
+  require home != @worker
+
+  claim has_relayed(self, old self, job, home)
+
+  record = if @records.get(job.id) is some(known) {
+    updated(known, job)
+  } else {
+    Record { job, moves: none, place: :sending(home) }
+  }
+
+  store(edit @records, edit @queue, edit @sending, record)
+}
+
+// Whether the version was heard, brought no job here, and is owed to the home if the job was
+// unknown.
+pub spec fn has_relayed(after: Ledger, before: Ledger, job: Job, home: WorkerId) -> Bool {
+  has_heard(after, before, job)
+    and after.records.get(job.id) is some(record)
+    and if before.records.get(job.id) is some(known) {
+      record.moves == known.moves
+    } else {
+      record.moves is none and record.place == :sending(home)
+    }
+}
+
 // Gives a job to another worker, and returns the handoff to send. Only a waiting job can be given.
 pub fn Ledger.hand_over(edit self, id: JobId, to: WorkerId) -> Handoff? {
   claim if (old @records).get(id)?.place == :waiting {
@@ -206,7 +247,7 @@ pub fn Ledger.unconfirmed(self, id: JobId) -> Handoff? {
 
   record = try @records.get(id)
   :sending(to) = record.place else return none
-  Handoff { from: @worker, to, job: record.job, moves: record.moves + 1 }
+  Handoff { from: @worker, to, job: record.job, moves: record.next_move() }
 }
 
 // Returns every handoff that's owed, in the order that this worker first heard of the jobs.
@@ -310,10 +351,15 @@ fn queued(job: Job) -> Place {
 // Returns a job's record once the worker has heard that this move brought this version to it.
 fn learned(known: Record?, heard: Job, moves: Size) -> Record {
   record = known else return Record { job: heard, moves, place: queued(heard) }
+  has_arrived = record.place is :sending(_) | :sent(_) and moves >= record.next_move()
+  if not has_arrived { return updated(record, heard) }
   job = newest(record.job, heard)
-  has_come_back = record.place is :sending(_) | :sent(_) and moves > record.moves
-  if has_come_back { return Record { job, moves, place: queued(job) } }
+  Record { job, moves, place: queued(job) }
+}
 
+// Returns a job's record once the worker has heard of this version, but of no new move.
+fn updated(record: Record, heard: Job) -> Record {
+  job = newest(record.job, heard)
   place: Place = match record.place {
     :waiting => queued(job)
     :sent(to) if job.version > record.job.version => :sending(to)

@@ -201,7 +201,7 @@ fn Simulation.start_jobs(edit self, awake: [WorkerId]) {
 
   for (id, known) in started {
     job = @submitters[known.id].job
-    moves = @worker(id).ledger.records[job.id].moves
+    moves = @worker(id).ledger.records[job.id].moves else panic("the job is here")
     more_urgent = @observer.count_waiting_above(job.priority)
     @running[id] = Start { at: @now, worker: id, job, known, moves, more_urgent }
     _ = @alarms.add((@now + job.work, id))

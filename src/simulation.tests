@@ -142,8 +142,8 @@ fn Simulation.count_entitled(self, id: JobId) -> Int {
     record = machine.worker.ledger.records.get(id) else continue
     match record.place {
       :waiting | :running | :finished | :dropped => count += 1
-      :sending(to) => if (@machines[to].worker.ledger.records.get(id)?.moves else 0)
-          <= record.moves {
+      :sending(to) => if record.moves is some(moves)
+          and (@machines[to].worker.ledger.records.get(id)?.moves else 0) <= moves {
         count += 1
       }
       :sent(_) => {}

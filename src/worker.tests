@@ -109,3 +109,18 @@ test "a change is sent on after a job that has left" {
   talk(edit ann, edit bo)
   expect bo.waiting() == []
 }
+
+test "a relay is sent again until its receipt comes, even after a restart" {
+  var ann = worker_with(0, [0, 1]), bo = worker_with(1, [])
+  bo.relay(job(1).changed(:cancel), 0, 0)
+  relay = bo.take_outbox()
+  expect relay.map(envelope => envelope.to) == [0]
+  bo.run_timers(6)
+  expect bo.take_outbox() == relay
+  bo.restart(7)
+  expect bo.mail.outbox == relay
+
+  talk(edit ann, edit bo)
+  bo.run_timers(13)
+  expect ann.waiting() == [] and bo.take_outbox() == [] and bo.next_timer() is none
+}
