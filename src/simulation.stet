@@ -2,13 +2,20 @@
 import random
 import sorted
 import ./dealing { Depth }
+import ./failover { Workers, first_up }
 import ./jobs { Job, JobId, Tick, Ticks, WorkerId }
 import ./network { Conditions, Network, Traffic }
 import ./observer { Observer }
 import ./scenario { Action, Scenario }
 import ./worker { Policy, Worker }
 
-pub data Settings { conditions: Conditions, depth: Depth, period: Ticks?, seed: Int }
+pub data Settings {
+  conditions: Conditions,
+  depth: Depth,
+  period: Ticks?,
+  seed: Int,
+  failover: Bool = false,
+}
 
 pub data Start {
   at: Tick,
@@ -40,13 +47,15 @@ data Machine { worker: Worker, outage: Outage? = none }
 // `held` is what has been submitted to the worker while it's down.
 data Outage { until: Tick, held: List<Job> = [] }
 
-// A job's submitter is beside one worker, its home, and reaches it without the network.
+// A job's home is the worker that it was submitted to. A submitter needs no network to reach one.
 data Submitter { job: Job, home: WorkerId }
 
 type Simulation {
   scenario: read Scenario,
   network: Network,
   machines: List<Machine>,
+  up: Workers,  // Those with no outage.
+  failover: Bool,
   observer: Observer,
   now: Tick = 0,
   events_done: Size = 0,
@@ -79,7 +88,17 @@ fn Simulation.new(scenario: Scenario, settings: Settings) -> Simulation {
     Machine { worker: Worker.new(id, policy, random.new(rng.next())) }
   })
 
-  Simulation { scenario, network, machines, observer: Observer.new() }
+  var up = sorted.SortedMap.new<WorkerId, ()>()
+  for id in 0..machines.size { _ = up.put(id, ()) }
+
+  Simulation {
+    scenario,
+    network,
+    machines,
+    up,
+    failover: settings.failover,
+    observer: Observer.new(),
+  }
 }
 
 // Returns none once nothing is left to happen.
@@ -129,6 +148,7 @@ fn Simulation.wake(edit self, id: WorkerId) {
 
   edit machine = @machines[id]
   if machine.outage?.until == @now and machine.outage.take() is some(outage) {
+    _ = @up.put(id, ())
     machine.worker.restart(@now)
     for job in outage.held { machine.worker.submit(job, @now) }
   }
@@ -137,8 +157,8 @@ fn Simulation.wake(edit self, id: WorkerId) {
 // Returns the worker that the action happens to.
 fn Simulation.apply(edit self, action: Action) -> WorkerId {
   match action {
-    :submit(job, home) => {
-      @submitters.push(Submitter { job, home })
+    :submit(job, named) => {
+      @submitters.push(Submitter { job, home: @taker_for(named) })
       @submit_newest(job.id)
     }
     :change(id, change) => {
@@ -156,16 +176,25 @@ fn Simulation.apply(edit self, action: Action) -> WorkerId {
   }
 }
 
+// Returns the worker that's to take a line meant for `home`, now or when it restarts.
+fn Simulation.taker_for(self, home: WorkerId) -> WorkerId {
+  if not @failover or @machines[home].outage is none { return home }
+  first_up(@up, home) else home
+}
+
 fn Simulation.submit_newest(edit self, id: JobId) -> WorkerId {
   Submitter { job, home } = @submitters[id]
   @observer.submit(job)
-  if edit @machines[home].outage is some(outage) {
+  taker = @taker_for(home)
+  if taker != home {
+    @worker(taker).relay(job, home, @now)
+  } else if edit @machines[home].outage is some(outage) {
     outage.held.push(job)
   } else {
     @worker(home).submit(job, @now)
   }
 
-  home
+  taker
 }
 
 fn Simulation.crash(edit self, id: WorkerId, until: Tick) {
@@ -180,6 +209,7 @@ fn Simulation.crash(edit self, id: WorkerId, until: Tick) {
     outage.until = max(outage.until, until)
   } else {
     @machines[id].outage = Outage { until }
+    _ = @up.remove(id)
   }
 }
 

@@ -134,6 +134,76 @@ test "an empty scenario, and one far in the future, end at once" {
     == ["a@3 4294967295-8589934590 +0"]
 }
 
+const failing_over = Settings { ..steady, period: none, failover: true }
+
+test "a job that fails over keeps its place among equals, and its changes go where it went" {
+  lines = [
+    "workers 2",
+    "0 crash 1 for 5",
+    "0 submit a to 2 priority 1 work 10",
+    "1 submit b to 1 priority 1 work 1",
+    "2 submit c to 2 priority 1 work 1",
+  ]
+  expect runs_of(lines, failing_over) == ["a@2 0-10 +0", "b@2 10-11 +0", "c@2 11-12 +0"]
+  expect runs_of(lines + ["10 cancel b"], failing_over) == ["a@2 0-10 +0", "c@2 10-11 +0"]
+}
+
+test "a change to a job in the queue of a worker that's down is relayed to it after the restart" {
+  lines = [
+    "workers 2",
+    "0 submit a to 1 priority 3 work 10",
+    "0 submit b to 1 priority 2 work 10",
+    "0 submit c to 1 priority 1 work 10",
+    "1 crash 1 for 19",
+  ]
+  expect runs_of(lines + ["3 change c priority 9"], failing_over)
+    == ["a@1 0-1! +0", "a@1 20-30 +1", "c@1 30-40 +0", "b@1 40-50 +0"]
+
+  // A relay is sent every four ticks and takes two, so only the first of these is there at tick 20.
+  expect runs_of(lines + ["2 cancel a"], failing_over)
+    == ["a@1 0-1! +0", "b@1 20-30 +0", "c@1 30-40 +0"]
+  expect runs_of(lines + ["3 cancel a"], failing_over)
+    == ["a@1 0-1! +0", "a@1 20-30 +0", "b@1 30-40 +0", "c@1 40-50 +0"]
+}
+
+test "a relay outlasts a crash or the isolation of the worker that took it" {
+  fault = each("crash", "isolate")
+  lines = [
+    "workers 2",
+    "0 submit a to 1 priority 2 work 30",
+    "0 submit b to 1 priority 1 work 1",
+    "1 crash 1 for 4",
+    "2 cancel b",
+  ]
+  expect runs_of(lines + ["3 {fault} 2 for 20"], failing_over) == ["a@1 0-1! +0", "a@1 5-35 +0"]
+  expect runs_of(lines + ["3 {fault} 2 for 40"], failing_over)
+    == ["a@1 0-1! +0", "a@1 5-35 +0", "b@1 35-36 +0"]
+}
+
+test "a cancel that fails over meets its job on the way" {
+  lines = [
+    "workers 2",
+    "0 submit a to 1 priority 9 work 50",
+    "0 submit b to 1 priority 5 work 10",
+    "5 crash 1 for 20",
+    "5 cancel b",
+  ]
+  expect runs_of(lines) == ["a@1 0-5! +0", "b@2 6-16 +1", "a@1 25-75 +0"]
+  expect runs_of(lines, Settings { ..steady, failover: true }) == ["a@1 0-5! +0", "a@1 25-75 +0"]
+}
+
+test "a change to a job that's held for a restart doesn't give the job to another worker" {
+  lines = [
+    "workers 2",
+    "0 crash 1 for 20",
+    "0 crash 2 for 5",
+    "1 submit a to 1 priority 2 work 1",
+    "1 submit b to 1 priority 1 work 1",
+    "6 change b priority 3",
+  ]
+  expect runs_of(lines, failing_over) == ["b@1 20-21 +0", "a@1 21-22 +0"]
+}
+
 // Counts the workers that hold the job, the handoffs that would give it to one, and its submitter
 // if it has yet to get through. A job should have just one of these.
 fn Simulation.count_entitled(self, id: JobId) -> Int {
