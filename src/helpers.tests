@@ -43,6 +43,7 @@ pub fn random_settings(edit rng: random.Rng) -> Settings {
     depth: Depth(rng.between(1, 8)),
     period: Ticks(rng.between(1, 6)),
     seed: rng.below(1000),
+    failover: rng.chance(0.5),
   }
 }
 

@@ -103,8 +103,14 @@ fn Simulation.new(scenario: Scenario, settings: Settings) -> Simulation {
 
 // Returns none once nothing is left to happen.
 fn Simulation.next_tick(self) -> Tick? {
+  if @network.loses_everything() and @has_only_messages_left() { return none }
   ticks = [@scenario.events.get(@events_done)?.at, @network.next_arrival(), @alarms.first()?.0]
   ticks.filter_map(tick => tick).min()
+}
+
+// A worker that's up and free has no job waiting, but it would retry a lost relay for ever.
+fn Simulation.has_only_messages_left(self) -> Bool {
+  @events_done == @scenario.events.size and @running.is_empty() and @up.size == @machines.size
 }
 
 fn Simulation.play_tick(edit self, now: Tick) {

@@ -204,6 +204,19 @@ test "a change to a job that's held for a restart doesn't give the job to anothe
   expect runs_of(lines, failing_over) == ["b@1 20-21 +0", "a@1 21-22 +0"]
 }
 
+test "when every message is lost, a relay is retried until the last event, job or outage" {
+  (last_line, sent) = each(
+    ("", 3),
+    ("22 isolate 1 for 99", 6),
+    ("9 submit b to 2 priority 1 work 13", 6),
+    ("9 crash 1 for 8", 6),
+  )
+  lines = ["workers 2", "0 submit a to 1 priority 1 work 5", "1 crash 1 for 4", "2 cancel a"]
+  dead = Settings { ..failing_over, conditions: Conditions { ..steady.conditions, loss: 100 } }
+  outcome = play(parse((lines[..] + [last_line]).join("\n")), dead)
+  expect outcome.canceled == [] and outcome.traffic.sent == sent and outcome.traffic.lost == sent
+}
+
 // Counts the workers that hold the job, the handoffs that would give it to one, and its submitter
 // if it has yet to get through. A job should have just one of these.
 fn Simulation.count_entitled(self, id: JobId) -> Int {
@@ -238,7 +251,8 @@ fn Simulation.expect_best_started(self, id: WorkerId) {
 test "each job has one owner at every tick, and ends with its newest change" (seed: u32) {
   var rng = random.new(seed)
   scenario = random_scenario(edit rng, rng.between(2, 5))
-  var simulation = Simulation.new(scenario, random_settings(edit rng))
+  settings = random_settings(edit rng)
+  var simulation = Simulation.new(scenario, settings)
   while simulation.next_tick() is some(tick) {
     simulation.play_tick(tick)
     for id in 0..simulation.submitters.size { expect simulation.count_entitled(id) == 1 }
@@ -251,12 +265,22 @@ test "each job has one owner at every tick, and ends with its newest change" (se
     expect finishes + outcome.canceled.count(canceled => canceled == id) == 1
     expect finishes == 1 or asked.is_canceled
 
+    // Where every message is lost, a relay stays with the worker that took it.
+    strands_relays = settings.failover and settings.conditions.loss == 100
+    var latest = List<Job>()
     for machine in simulation.machines {
       record = machine.worker.ledger.records.get(id) else continue
-      expect record.place is :finished | :dropped | :sent(_)
-      if record.place is :sent(_) { continue }
-      expect Asked { priority: record.job.priority, is_canceled: record.job.is_canceled } == asked
+      if strands_relays and record.moves is none {
+        expect record.place == :sending(simulation.submitters[id].home)
+      } else {
+        expect record.place is :finished | :dropped | :sent(_)
+      }
+
+      if record.place is not :sent(_) { latest.push(record.job) }
     }
+
+    job = latest.max_by(job => job.version) else panic("a worker has the job")
+    expect Asked { priority: job.priority, is_canceled: job.is_canceled } == asked
   }
 }
 
