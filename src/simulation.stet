@@ -168,6 +168,8 @@ fn Simulation.apply(edit self, action: Action) -> WorkerId {
       @submit_newest(job.id)
     }
     :change(id, change) => {
+      // Sending the canceled job once more would repeat its cancel, perhaps to another worker.
+      if @submitters[id].job.is_canceled and change is not :cancel { return @submitters[id].home }
       @submitters[id].job = @submitters[id].job.changed(change)
       @submit_newest(id)
     }

@@ -1,5 +1,5 @@
 import ./helpers { Asked, asked_by, random_scenario, random_settings }
-import ./scenario { parse }
+import ./scenario { Event, parse }
 
 // Every message takes two ticks, so with two workers nothing is left to chance.
 const steady = Settings {
@@ -204,6 +204,24 @@ test "a change to a job that's held for a restart doesn't give the job to anothe
   expect runs_of(lines, failing_over) == ["b@1 20-21 +0", "a@1 21-22 +0"]
 }
 
+test "a second cancel fails over, but a priority change after a cancel doesn't carry it" {
+  // Job b is running at worker 2 until the crash, and the first cancel is held for worker 1.
+  lines = [
+    "workers 2",
+    "0 submit a to 1 priority 9 work 50",
+    "0 submit b to 1 priority 5 work 10",
+    "8 crash 1 for 90",
+    "8 crash 2 for 4",
+    "9 cancel b",
+  ]
+  settings = Settings { ..steady, failover: true }
+  unheard = runs_of(lines, settings)
+  expect unheard == ["a@1 0-8! +0", "b@2 6-8! +0", "b@2 12-22 +1", "a@1 98-148 +0"]
+  expect runs_of(lines[..] + ["12 change b priority 1"], settings) == unheard
+  expect runs_of(lines[..] + ["12 cancel b"], settings)
+    == ["a@1 0-8! +0", "b@2 6-8! +0", "a@1 98-148 +0"]
+}
+
 test "when every message is lost, a relay is retried until the last event, job or outage" {
   (last_line, sent) = each(
     ("", 3),
@@ -303,6 +321,77 @@ test "each worker's mail is sent, its timer is set, and its start is reported tr
         expect start.worker == id and start.known == record.job and start.moves == record.moves
       }
     }
+  }
+}
+
+// Whether one of these events, which have all happened by `now`, has the worker down then.
+fn is_down(events: [Event], worker: Int, now: Tick) -> Bool {
+  events.any(event => {
+    event.action is :crash(id, length) and id == worker and now < event.at + length
+  })
+}
+
+data Line { at: Tick, job: Job, home: WorkerId, taker: WorkerId, is_held: Bool }
+
+// Where each submission, change and cancel goes, by the ticket's words.
+fn lines_of(scenario: Scenario, failover: Bool) -> List<Line> {
+  count = Int(scenario.worker_count)
+  var lines = List<Line>()
+  for index, event in scenario.events {
+    (job, own) = match event.action {
+      :submit(job, named) => (job, named)
+      :change(id, change) => {
+        last = lines.last_where(line => line.job.id == id) else panic("the job was submitted")
+        if last.job.is_canceled and change is not :cancel { continue }
+        (last.job.changed(change), last.home)
+      }
+      :crash(_, _) | :isolate(_, _) => continue
+    }
+
+    tried = List.filled_by(if failover { count } else { 1 }, step => WorkerId((own + step) % count))
+    found = tried.filter(id => not is_down(scenario.events[..index], id, event.at)).first()
+    taker = found else own
+    home = if event.action is :submit(_, _) { taker } else { own }
+    lines.push(Line { at: event.at, job, home, taker, is_held: found is none })
+  }
+
+  lines
+}
+
+test "each line goes at once to the right worker, or is held for its own" (seed: u32) {
+  var rng = random.new(seed)
+  scenario = random_scenario(edit rng, rng.between(1, 5))
+  settings = random_settings(edit rng)
+  lines = lines_of(scenario, settings.failover)
+  var simulation = Simulation.new(scenario, settings)
+  var held = List.filled(scenario.worker_count, List<Job>())
+  while simulation.next_tick() is some(tick) {
+    simulation.play_tick(tick)
+    earlier = scenario.events.filter(event => event.at < tick)
+    for id, edit jobs in held {
+      if not is_down(earlier, id, tick) { jobs.clear() }
+    }
+
+    for line in lines.filter(line => line.at == tick) {
+      expect simulation.submitters[line.job.id].home == line.home
+      if line.is_held {
+        held[line.taker].push(line.job)
+      } else {
+        record = simulation.machines[line.taker].worker.ledger.records[line.job.id]
+        expect record.job.version >= line.job.version
+      }
+    }
+
+    for id, machine in simulation.machines { expect (machine.outage?.held else []) == held[id] }
+  }
+}
+
+test "failover changes nothing if no line finds its worker down" (seed: u32) {
+  var rng = random.new(seed)
+  scenario = random_scenario(edit rng, rng.between(1, 5))
+  settings = Settings { ..random_settings(edit rng), failover: false }
+  if scenario.worker_count == 1 or lines_of(scenario, false).all(line => not line.is_held) {
+    expect play(scenario, Settings { ..settings, failover: true }) == play(scenario, settings)
   }
 }
 
