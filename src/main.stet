@@ -24,6 +24,7 @@ data RunOptions {
   depth: Depth = 8,      // how many jobs a summary lists and a deal shares out
   period: Ticks = 5,     // ticks between one worker's summaries
   no_exchange: Bool,     // keep the queues apart, for comparison
+  failover: Bool,        // submit, change or cancel at the next worker if a job's own is down
   loss: Percent = 10,    // chance that a message is lost
   repeat: Percent = 5,   // chance that a message is repeated
   min_delay: Ticks = 1,  // fewest ticks that a message takes
@@ -36,6 +37,7 @@ data CompareOptions {
   handout: u32 = 0,      // fewest ticks between the shared queue's starts
   depth: Depth = 8,      // how many jobs a summary lists and a deal shares out
   period: Ticks = 5,     // ticks between one worker's summaries
+  failover: Bool,        // submit, change or cancel at the next worker if a job's own is down
   loss: Percent = 10,    // chance that a message is lost
   repeat: Percent = 5,   // chance that a message is repeated
   min_delay: Ticks = 1,  // fewest ticks that a message takes
@@ -76,12 +78,14 @@ fn RunOptions.settings(self) -> Settings {
     depth: @depth,
     period: if @no_exchange { none } else { @period },
     seed: @seed,
+    failover: @failover,
   }
 }
 
 fn CompareOptions.settings(self) -> Settings {
-  CompareOptions { depth, period, loss, repeat, min_delay, max_delay, seed, .. } = self
-  Settings { conditions: Conditions { loss, repeat, min_delay, max_delay }, depth, period, seed }
+  CompareOptions { depth, period, loss, repeat, min_delay, max_delay, seed, failover, .. } = self
+  conditions = Conditions { loss, repeat, min_delay, max_delay }
+  Settings { conditions, depth, period, seed, failover }
 }
 
 // Reads a scenario, has `write` print a report on it, and returns the exit code.

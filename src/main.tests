@@ -98,6 +98,7 @@ test "each option reaches the simulation" {
     depth: 2,
     period: 3,
     no_exchange: false,
+    failover: true,
     loss: 4,
     repeat: 6,
     min_delay: 7,
@@ -106,7 +107,8 @@ test "each option reaches the simulation" {
   }
 
   conditions = Conditions { loss: 4, repeat: 6, min_delay: 7, max_delay: 9 }
-  expect options.settings() == Settings { conditions, depth: 2, period: 3, seed: 11 }
+  expect options.settings()
+    == Settings { conditions, depth: 2, period: 3, seed: 11, failover: true }
 }
 
 test "a reader that goes away ends the tool with 141" with scenarios {
@@ -352,8 +354,11 @@ test "compare fails as run does" with scenarios {
 }
 
 test "compare's exchange and apart are run's, with the same options and defaults" with scenarios {
-  options =
-    each("", "--depth 2 --period 3 --loss 4 --repeat 6 --min-delay 7 --max-delay 9 --seed 11")
+  options = each(
+    "",
+    "--failover",
+    "--depth 2 --period 3 --loss 4 --repeat 6 --min-delay 7 --max-delay 9 --seed 11",
+  )
   with_tool(() => {
     scenarios.write_file("made", run_command("generate --jobs 100 --span 100").stdout)
     rows = run_command("compare made {options}").stdout
@@ -388,5 +393,177 @@ test "the README's comparison" with scenarios {
       exchange         7       40         0.50     0        33
       apart            8       50         1.22     1         0
       """)
+  })
+}
+
+test "with --failover, an urgent job doesn't wait out its worker's outage" with scenarios {
+  input = """
+    workers 2
+    0 submit report to 1 priority 3 work 20
+    5 crash 1 for 100
+    6 submit alarm to 1 priority 99 work 4
+    """
+  with_tool(() => {
+    expect run_command("run - --failover {reliable}", input: input) == printed("""
+      order  job     priority  worker  moves  start  end  more urgent  note
+          -  report         3       1      0      0    5            0  interrupted by a crash
+          1  alarm         99       2      0      6   10            0
+          2  report         3       1      0    105  125            0
+
+      jobs         2 finished by tick 125, 0 canceled, 0 canceled too late
+      starts       3 in all, 3 in order, 1 interrupted
+      more urgent  0 in all, mean 0.00, worst 0
+      messages     0 sent, 0 repeated, 0 lost
+      """)
+    expect run_command("compare - --failover --bands 50 {reliable}", input: input) == printed("""
+      priority  queues    jobs    mean  p95  worst  worst job
+      >=50      shared       1   19.00   19     19  alarm
+      >=50      exchange     1    0.00    0      0  alarm
+      >=50      apart        1    0.00    0      0  alarm
+      <50       shared       1    0.00    0      0  report
+      <50       exchange     1  100.00  100    100  report
+      <50       apart        1  100.00  100    100  report
+      all       shared       2    9.50   19     19  alarm
+      all       exchange     2   50.00  100    100  report
+      all       apart        2   50.00  100    100  report
+
+      queues    finished  by tick  more urgent  idle  messages
+      shared           2       29         0.00     0         0
+      exchange         2      125         0.00    96         0
+      apart            2      125         0.00    96         0
+      """)
+  })
+}
+
+test "failover goes round from the last worker, and doesn't skip an isolated one" with scenarios {
+  input = """
+    workers 4
+    0 crash 3 for 50
+    0 crash 4 for 50
+    0 isolate 1 for 50
+    1 submit wraps to 3 priority 5 work 10
+    2 submit stays to 1 priority 7 work 10
+    3 crash 2 for 5
+    4 submit behind to 2 priority 6 work 10
+    """
+  with_tool(() => {
+    expect run_command("run - --failover --no-exchange", input: input) == printed("""
+      order  job     priority  worker  moves  start  end  more urgent  note
+          1  wraps          5       1      0      1   11            0
+          2  stays          7       1      0     11   21            0
+          3  behind         6       1      0     21   31            0
+
+      jobs         3 finished by tick 31, 0 canceled, 0 canceled too late
+      starts       3 in all, 3 in order, 0 interrupted
+      more urgent  0 in all, mean 0.00, worst 0
+      messages     0 sent, 0 repeated, 0 lost
+      """)
+  })
+}
+
+test "whether a worker is down is judged as each line happens" with scenarios {
+  input = """
+    workers 3
+    5 submit before to 1 priority 1 work 3
+    5 crash 1 for 10
+    5 submit after to 1 priority 2 work 3
+    14 submit late to 1 priority 3 work 3
+    15 submit back to 1 priority 4 work 3
+    """
+  with_tool(() => {
+    expect run_command("run - --failover --no-exchange", input: input) == printed("""
+      order  job     priority  worker  moves  start  end  more urgent  note
+          1  after          2       2      0      5    8            0
+          2  late           3       2      0     14   17            0
+          3  back           4       1      0     15   18            0
+          4  before         1       1      0     18   21            0
+
+      jobs         4 finished by tick 21, 0 canceled, 0 canceled too late
+      starts       4 in all, 4 in order, 0 interrupted
+      more urgent  0 in all, mean 0.00, worst 0
+      messages     0 sent, 0 repeated, 0 lost
+      """)
+  })
+}
+
+test "if every worker is down, a job waits for its own" with scenarios {
+  input = """
+    workers 2
+    0 crash 1 for 30
+    0 crash 2 for 10
+    5 submit held to 1 priority 9 work 5
+    10 submit fresh to 1 priority 1 work 5
+    """
+  with_tool(() => {
+    expect run_command("run - --failover --no-exchange", input: input) == printed("""
+      order  job    priority  worker  moves  start  end  more urgent  note
+          1  fresh         1       2      0     10   15            1
+          2  held          9       1      0     30   35            0
+
+      jobs         2 finished by tick 35, 0 canceled, 0 canceled too late
+      starts       2 in all, 1 in order, 0 interrupted
+      more urgent  1 in all, mean 0.50, worst 1
+      messages     0 sent, 0 repeated, 0 lost
+      """)
+  })
+}
+
+test "a change and a cancel reach their jobs next door only with --failover" with scenarios {
+  input = """
+    workers 2
+    0 submit long to 2 priority 9 work 20
+    0 submit a to 1 priority 8 work 10
+    0 submit b to 1 priority 7 work 10
+    0 submit c to 1 priority 6 work 10
+    0 submit d to 1 priority 5 work 10
+    0 submit e to 1 priority 4 work 10
+    0 submit f to 1 priority 3 work 10
+    0 submit g to 1 priority 2 work 10
+    8 crash 1 for 40
+    9 change g priority 9
+    10 cancel c
+    """
+  with_tool(() => {
+    expect run_command("run - --failover {reliable}", input: input) == printed("""
+      order  job   priority  worker  moves  start  end  more urgent  note
+          -  a            8       1      0      0    8            0  interrupted by a crash
+          1  long         9       2      0      0   20            0
+          2  g            9       2      1     20   30            0
+          3  e            4       2      1     30   40            3
+          4  a            8       1      0     48   58            0
+          5  b            7       2      1     51   61            0
+          6  d            5       1      0     58   68            0
+          7  f            3       2      1     61   71            0
+          -  c                                                       canceled
+
+      jobs         7 finished by tick 71, 1 canceled, 0 canceled too late
+      starts       8 in all, 7 in order, 1 interrupted
+      more urgent  3 in all, mean 0.38, worst 3
+      messages     24 sent, 0 repeated, 5 lost
+      """)
+    expect run_command("run - {reliable}", input: input) == printed("""
+      order  job   priority  worker  moves  start  end  more urgent  note
+          -  a            8       1      0      0    8            0  interrupted by a crash
+          1  long         9       2      0      0   20            0
+          2  c            6       2      1     20   30            3  started before its cancel arrived
+          3  e            4       2      1     30   40            4
+          4  g            9       2      1     40   50            0  started as priority 2
+          5  a            8       1      0     48   58            0
+          6  d            5       2      1     51   61            1
+          7  b            7       1      0     58   68            0
+          8  f            3       2      1     61   71            0
+
+      jobs         8 finished by tick 71, 0 canceled, 1 canceled too late
+      starts       9 in all, 6 in order, 1 interrupted
+      more urgent  8 in all, mean 0.89, worst 4
+      messages     30 sent, 0 repeated, 7 lost
+      """)
+  })
+}
+
+test "both commands' help describes --failover" with scenarios {
+  with_tool(() => {
+    help = run_command("{each("run", "compare")} --help").stdout
+    expect help.lines().any(line => line.contains("--failover") and line.contains("next worker"))
   })
 }
