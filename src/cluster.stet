@@ -240,18 +240,18 @@ pub proof fn only_its_submitter_cancels_a_job(cluster: Cluster) {
   }
 }
 
-// Once the submitter's newest version has been taken in and nobody has a handoff of the job left to
-// send, its owner has that very version, with its priority and its cancel.
-pub proof fn the_owner_has_what_was_submitted(cluster: Cluster) {
-  require cluster.workers[cluster.route[0]].ledger.records.get(cluster.watched)?.job
-    == cluster.newest()
+// Once any worker has taken in the submitter's newest version and nobody has a handoff of the job
+// left to send, its owner has that very version, with its priority and its cancel.
+pub proof fn the_owner_has_what_was_submitted(cluster: Cluster, taker: WorkerId) {
+  require taker < cluster.workers.size
+  require cluster.workers[taker].ledger.records.get(cluster.watched)?.job == cluster.newest()
   require every worker in cluster.workers { not is_sending(worker.ledger, cluster.watched) }
 
   spec owner = cluster.workers[cluster.route[cluster.route.size - 1]].ledger
   claim holds(owner, cluster.watched)
     and owner.records.get(cluster.watched)?.job == cluster.newest()
 
-  changes_reach_the_owner(cluster, cluster.route[0])
+  changes_reach_the_owner(cluster, taker)
 }
 
 // Once nobody has a handoff of the job left to send, its owner has every change that any worker

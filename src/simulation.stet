@@ -54,7 +54,7 @@ type Simulation {
   scenario: read Scenario,
   network: Network,
   machines: List<Machine>,
-  up: Workers,  // Those with no outage.
+  up: Workers,
   failover: Bool,
   observer: Observer,
   now: Tick = 0,
@@ -66,6 +66,10 @@ type Simulation {
   // When each machine has to be looked at. An alarm that's no longer needed does no harm.
   alarms: sorted.SortedSet<(Tick, WorkerId)> = sorted.SortedSet.new(),
 }
+  // `up` lists exactly the workers that have no outage.
+  claim @up.is_valid()
+  claim every entry in @up.entries() { entry.key < @machines.size }
+  claim every id, machine in @machines { @up.has(id) == (machine.outage is none) }
 
 // With no clock or other port to read, the same arguments always give the same outcome.
 pub fn play(scenario: Scenario, settings: Settings) -> Outcome uses nothing {
@@ -89,7 +93,14 @@ fn Simulation.new(scenario: Scenario, settings: Settings) -> Simulation {
   })
 
   var up = sorted.SortedMap.new<WorkerId, ()>()
-  for id in 0..machines.size { _ = up.put(id, ()) }
+  prove every machine in machines { machine.outage is none }
+  for id in 0..machines.size {
+    invariant up.is_valid()
+    invariant every entry in up.entries() { entry.key < id }
+    invariant every other in 0..id { up.has(other) }
+
+    _ = up.put(id, ())
+  }
 
   Simulation {
     scenario,
@@ -162,6 +173,17 @@ fn Simulation.wake(edit self, id: WorkerId) {
 
 // Returns the worker that the action happens to.
 fn Simulation.apply(edit self, action: Action) -> WorkerId {
+  // With failover, if any worker is up, one that's up has the new job and nothing more is held.
+  claim if action is :submit(job, _)
+      and job.id == (old @submitters).size
+      and @failover
+      and any machine in old @machines { machine.outage is none } {
+    @machines[result].outage is none
+      and @machines[result].worker.ledger.records.has(job.id)
+      and @submitters[job.id].home == result
+      and every id, machine in @machines { machine.outage == (old @machines)[id].outage }
+  }
+
   match action {
     :submit(job, named) => {
       @submitters.push(Submitter { job, home: @taker_for(named) })
@@ -186,8 +208,22 @@ fn Simulation.apply(edit self, action: Action) -> WorkerId {
 
 // Returns the worker that's to take a line meant for `home`, now or when it restarts.
 fn Simulation.taker_for(self, home: WorkerId) -> WorkerId {
+  spec count = @machines.size
+  claim if @failover and any machine in @machines { machine.outage is none } {
+    result < count and @machines[result].outage is none and every id, machine in @machines {
+      if machine.outage is none { steps(home, result, count) <= steps(home, id, count) }
+    }
+  } else {
+    result == home
+  }
+
   if not @failover or @machines[home].outage is none { return home }
   first_up(@up, home) else home
+}
+
+// How far it is from one worker to another, counting upward and going round.
+spec fn steps(from: Int, to: Int, count: Int) -> Int {
+  if to >= from { to - from } else { to + count - from }
 }
 
 fn Simulation.submit_newest(edit self, id: JobId) -> WorkerId {
