@@ -1,0 +1,43 @@
+#!/bin/sh
+# Plays large scenarios with --failover through the built program, $PROGRAM. Each takes about a
+# second. The first would take minutes if a line looked at every worker that's down.
+set -eu
+
+play() {
+  command=$1
+  shift
+  timeout 60 "$PROGRAM" "$command" scenario --failover "$@" > out
+}
+
+# Checks that a row begins with these words, however they're spaced.
+expect_row() {
+  tr -s ' ' < out | grep -q "^$1\( \|$\)" || { echo "expected '$1' in: $(tail out)"; exit 1; }
+}
+
+# Of the most workers, only the first is up. Each job goes round to it, and starts at once.
+awk 'BEGIN {
+  print "workers 65535"
+  for (worker = 2; worker <= 65535; worker++) print 0, "crash", worker, "for 4294967295"
+  for (job = 0; job < 500000; job++) print job, "submit", job, "to 2 priority 1 work 1"
+}' > scenario
+play compare
+for way in exchange apart; do
+  expect_row "all $way 500000 0.00 0 0"
+  expect_row "$way 500000 500000 0.00 0 0"
+done
+
+# One worker relays the cancels of a whole queue. They all arrive while the first job runs, unless
+# every message is lost, and the run ends either way.
+awk 'BEGIN {
+  print "workers 2\n0 submit first to 1 priority 2 work 1000\n1 crash 1 for 10"
+  for (job = 0; job < 100000; job++) print 0, "submit", job, "to 1 priority 1 work 1\n2 cancel", job
+}' > scenario
+play run --summary --no-exchange
+expect_row 'jobs 1 finished by tick 1011, 100000 canceled, 0 canceled too late'
+play run --summary --loss 100 --max-delay 10000
+expect_row 'jobs 100001 finished by tick 101011, 0 canceled, 100000 canceled too late'
+
+# With changes and many crashes, every job still finishes once.
+"$PROGRAM" generate --jobs 200000 --span 1000000 --changes 100 --cancels 0 --crashes 50000 > scenario
+play compare
+for way in shared exchange apart; do expect_row "$way 200000"; done
