@@ -26,7 +26,7 @@
 - A job's submitter reaches the worker that it names at once, without the network, and sends the job's changes there too. If that worker is down, they wait for it to restart, unless `--failover` is given.
 - A change is held up while a worker on the job's trail is down or cut off. The jobs of a worker that's down wait for it, and nobody takes them over.
 - A cancel is final: later changes to that job are ignored. It doesn't stop a job that's running. After a crash, that job starts again only if the cancel has yet to reach its worker.
-- A change or a cancel of a job that has finished does nothing, and isn't counted as too late.
+- A change or a cancel of a job that has finished does nothing to it, and isn't counted as too late. It can still cost messages.
 - A job counts as waiting from its submission until it starts or is canceled, even while it travels or its worker is down. It waits again from the tick that a crash interrupts it.
 - The report shows and counts by each job's newest priority at that start, whether or not the worker had heard it. A start is "in order" if its count is 0.
 - Jobs that start in the same tick don't count as waiting for each other.

@@ -59,6 +59,26 @@ It takes `run`'s options, except `--summary` and `--no-exchange`, and has the sa
 
 It takes no longer than about three runs: on a million jobs, 26 seconds where `run` took 19, and about as much memory.
 
+## Trying the next worker when one is down
+
+A submission, a change or a cancel whose worker is down waits for its restart. With `--failover`, which `run` and `compare` both take, it goes at once to the next worker that's up, counting upward and going round to worker 1. It waits only if every worker is down. Here `alarm` starts at tick 6, and without the option it would wait until 105:
+
+    $ cat outage.txt
+    workers 2
+    0 submit report to 1 priority 3 work 20
+    5 crash 1 for 100
+    6 submit alarm to 1 priority 99 work 4
+    $ tmp/urgent run outage.txt --failover
+    order  job     priority  worker  moves  start  end  more urgent  note
+        -  report         3       1      0      0    5            0  interrupted by a crash
+        1  alarm         99       2      0      6   10            0
+        2  report         3       1      0    105  125            0
+    ...
+
+The jobs already in a down worker's queue, like `report`, still wait for it. In `compare`, the option applies to `exchange` and `apart`, and leaves `shared` as it is.
+
+If the next worker is given a change or a cancel of a job that it has never had, it relays that over the network to the job's own worker, and retries all through the outage. That costs messages, even with `--no-exchange`, and it can arrive just after the restart, too late for the first job to start there. NOTES.md has the exact rules.
+
 ## Scenarios
 
 Each event begins with its tick, and they may be written in any order. A higher priority is more urgent.
@@ -74,7 +94,7 @@ Each event begins with its tick, and they may be written in any order. A higher 
 
 A worker with jobs waiting sends a summary of its leading ones to a random peer. The peer merges that with its own, deals the most urgent ones alternately, hands over its part and requests the rest (src/worker.stet, src/dealing.stet).
 
-To hand a job over, a worker gives it up on disk, and then sends a numbered handoff until a receipt comes. A change or a cancel follows the job's trail in the same way (src/ledger.stet).
+To hand a job over, a worker gives it up on disk, and then sends a numbered handoff until a receipt comes. A change or a cancel follows the job's trail in the same way, and a worker that isn't on the trail relays one to where the trail begins (src/ledger.stet).
 
 `compare` measures each way afterward, by going over the scenario and its runs again (src/replay.stet).
 
@@ -82,11 +102,11 @@ To hand a job over, a worker gives it up on disk, and then sends a numbered hand
 
 **The workers together,** for any number of them, and any loss, repetition, delay or restart (src/cluster.stet):
 - At most one worker holds a job, and a job that has finished stays finished, so none finishes twice.
-- A job that a worker has taken in is always held by one, or is on record as still being sent to one. It ends only by running, or by its submitter's cancel.
+- A job that its own worker has taken in is always held by a worker, or is on record as still being sent to one. It ends only by running, or by its submitter's cancel.
 - Every version of a job that a worker has is one that its submitter made, and a worker never replaces one with an older one.
-- Once the newest version has reached the worker that the job was submitted to, and all of the job's handoffs are confirmed, its holder has that very version, with its priority and its cancel.
+- Once the newest version has reached any worker, and all of the job's handoffs and relays are confirmed, its holder has that very version, with its priority and its cancel.
 
-Those are proofs about the same workers that the simulation drives, and they cover every method that writes to a worker's ledger. They take it that each write is atomic and survives a crash, that a job's changes all go to the worker that it was submitted to, and that a worker is given only messages that one of these workers sent.
+Those are proofs about the same workers that the simulation drives, and they cover every method that writes to a worker's ledger. They take it that each write is atomic and survives a crash, that a job is submitted to just one worker, that any other which takes a change to it is told which one that is, and that a worker is given only messages that one of these workers sent.
 
 **Each worker** (src/worker.stet, src/ledger.stet, src/dealing.stet):
 - Asked to start a job while it's free, it starts the most urgent one in its queue, by the priorities that it has heard, and never one that it knows is canceled. A restart queues the interrupted job again, unless it's known to be canceled.
@@ -96,6 +116,10 @@ Those are proofs about the same workers that the simulation drives, and they cov
 - It answers every handoff with a receipt, and a receipt ends the retries of the handoff that it's for.
 
 These stop at the worker's outbox and its timer. They don't say how long a retry waits, or that a message ever gets through.
+
+**Failover** (src/simulation.stet, src/failover.stet). With `--failover`, if any worker is up when a job is submitted, a worker that's up takes it in at once and becomes its own, and nothing more is held for a restart. The worker chosen for a line is the first that's up, counting from the line's own and going round. Without the option, or if all are down, it's the line's own.
+
+That goes by the outages on record. That they match the scenario's crashes, that each line is then given to the chosen worker, and that nothing is given again at a restart, are only tested, against a model made from the scenario's lines.
 
 **The count** (src/observer.stet). The observer keeps each submission, change, cancel, start, finish and interruption that it's told of, and changes nothing else. Its count of more urgent waiting jobs is exact for those. Telling it is only tested, against a count made from the scenario and the list of runs.
 
@@ -116,6 +140,6 @@ The compiler also checks that reading a scenario, playing it and wording the rep
 
 ## What's only tested or checked
 
-The simulation that drives the workers is only tested: that it passes on their submissions and messages and makes none up, wakes them on time and records their starts, and that every run ends. Ownership, each start, outboxes and timers are tested at every tick of random scenarios. Tests also cover the time between retries, the network, the options, reading and generating scenarios, the reports and their means, that an event takes no longer after many jobs (test/growth.sh), and `compare` on a million jobs and at its limits (test/compare.sh).
+The simulation that drives the workers is only tested: that it passes on their submissions and messages and makes none up, wakes them on time and records their starts, and that every run ends. Ownership, each start, outboxes and timers are tested at every tick of random scenarios. Tests also cover the time between retries, the network, the options, reading and generating scenarios, the reports and their means, that an event takes no longer after many jobs (test/growth.sh), `compare` on a million jobs and at its limits (test/compare.sh), and `--failover` with the most workers and many relays (test/failover.sh).
 
 Every run, in all three ways, checks that no job starts while it's running or after it has finished, and that each job ends up finished or canceled. It also checks that a worker never sets a retry for earlier than one that's waiting. The proof about its timer relies on that last check.
