@@ -100,41 +100,47 @@ To hand a job over, a worker gives it up on disk, and then sends a numbered hand
 
 ## What's proved
 
+The proofs don't rule out a panic. Nor do they say when a message gets through, or that it ever does, so a change or a cancel can come after its job has started.
+
 **The workers together,** for any number of them, and any loss, repetition, delay or restart (src/cluster.stet):
 - At most one worker holds a job, and a job that has finished stays finished, so none finishes twice.
-- A job that its own worker has taken in is always held by a worker, or is on record as still being sent to one. It ends only by running, or by its submitter's cancel.
-- Every version of a job that a worker has is one that its submitter made, and a worker never replaces one with an older one.
-- Once the newest version has reached any worker, and all of the job's handoffs and relays are confirmed, its holder has that very version, with its priority and its cancel.
+- Once a worker has taken a job's submission, the job is never lost: a worker holds it, or one is still sending it. It ends only by running, or by its submitter's cancel.
+- A worker never makes up a change or a cancel, and never replaces a newer one with an older one.
+- Once a job's newest change or cancel has reached any worker, and all of the job's handoffs and relays are confirmed, the worker that holds the job has it too.
 
-Those are proofs about the same workers that the simulation drives, and they cover every method that writes to a worker's ledger. They take it that each write is atomic and survives a crash, that a job is submitted to just one worker, that any other which takes a change to it is told which one that is, and that a worker is given only messages that one of these workers sent.
+Those proofs are about the same workers that the simulation drives, and cover every write to a worker's disk. They assume that each write is atomic and survives a crash, and that every message came from one of these workers. They also assume that each job is submitted to just one worker, and that a worker which relays a change is told which one that was.
 
 **Each worker** (src/worker.stet, src/ledger.stet, src/dealing.stet):
 - Asked to start a job while it's free, it starts the most urgent one in its queue, by the priorities that it has heard, and never one that it knows is canceled. A restart queues the interrupted job again, unless it's known to be canceled.
-- Its summary lists its `--depth` most urgent waiting jobs in order, or all of them if fewer wait. While jobs wait, a summary is due at once if it's the first since a start or a restart, and otherwise a `--period` after the last. A due summary is addressed to another worker. That the choice is random is only tested.
-- It deals against a peer's summary unless it remembers answering one as new. The `--depth` most urgent jobs of the two summaries are dealt alternately, and no other is. It hands over the peer's share and requests just its own, and it answers a request by handing over those of the jobs that still wait.
-- A handoff goes in the outbox as soon as it's owed, and again at a restart. Until it's confirmed it always has a retry waiting. The worker's timer is never later than that retry, which puts it in the outbox again.
+- Its summary lists its `--depth` most urgent waiting jobs in order, or all of them if fewer wait.
+- With exchanges on and jobs waiting, it sends a summary to another worker whenever one is due. The first is due at once, as is the first after a restart, and each other a `--period` after the last. That the peer is chosen at random is only tested.
+- Given a peer's summary, it deals the `--depth` most urgent jobs of the two workers alternately, and no others. It hands over the peer's share and requests its own. It ignores a summary if it remembers answering that one, or a later one from that peer.
+- It answers a request by handing over the requested jobs that still wait.
+- It sends each handoff at once. Until a receipt comes, it keeps a timer set for a retry, and sends the handoff again at each retry and restart.
 - It answers every handoff with a receipt, and a receipt ends the retries of the handoff that it's for.
 
-These stop at the worker's outbox and its timer. They don't say how long a retry waits, or that a message ever gets through.
+Here, to send a message is to put it in the worker's outbox. Carrying it from there, and how long a retry waits, are only tested.
 
-**Failover** (src/simulation.stet, src/failover.stet). With `--failover`, if any worker is up when a job is submitted, a worker that's up takes it in at once and becomes its own, and nothing more is held for a restart. The worker chosen for a line is the first that's up, counting from the line's own and going round. Without the option, or if all are down, it's the line's own.
+**Failover** (src/simulation.stet, src/failover.stet):
+- With `--failover`, the worker chosen for a submission, a change or a cancel is the first that's up, counting from the one that it was meant for and going round. Without the option, or if all are down, it's the one that it was meant for.
+- With `--failover`, a new job is held for a restart only if every worker is down. What's proved is that a worker that's up records the job at once. That it queues the job, and doesn't pass it back to the one that's down, is only tested.
 
-That goes by the outages on record. That they match the scenario's crashes, that each line is then given to the chosen worker, and that nothing is given again at a restart, are only tested, against a model made from the scenario's lines.
+It's also only tested that workers are down just when the scenario says, that each submission, change and cancel is given to the chosen worker, and that none is given again at a restart.
 
-**The count** (src/observer.stet). The observer keeps each submission, change, cancel, start, finish and interruption that it's told of, and changes nothing else. Its count of more urgent waiting jobs is exact for those. Telling it is only tested, against a count made from the scenario and the list of runs.
+**The more urgent count** (src/observer.stet) is exact for the submissions, changes, cancels, starts, finishes and interruptions on record. That each of those is recorded, and that the count is taken for the right job at the right moment, are only tested, against a count made from the scenario and the list of runs.
 
 **The shared queue** (src/shared_queue.stet, src/roster.stet):
 - Each start is of the most urgent waiting job, by the lowest worker that's free and neither down nor isolated. So its more urgent count is always 0.
 - After a tick's starts, no such worker is left while a job waits, unless a handout's pause is on. Only a start begins a pause, which lasts just `--handout` ticks, and nothing starts during it.
 - It skips no tick that has an event, or the end of a job, an outage, an isolation or a pause.
 
-These go by the jobs and absences that it has on record. That it records the scenario's events, finishes and interruptions rightly is only tested, against a model that plays every tick.
+These go by the jobs and absences that it has on record. That it records the scenario's events, finishes and interruptions rightly and in order is only tested, against a model that plays every tick.
 
 **The waits** (src/tally.stet, src/bands.stet, src/comparison.stet):
 - Each tick is counted once for each waiting job in `all` and in the one band that holds its priority, and nowhere else. So a job's waits in the bands add up to its wait in `all`. A row counts a job only once it has waited or started there, and nothing that happens later loses or moves a tick.
 - A row's number of jobs, total wait, p95, worst wait and worst job are exact for those waits.
 
-Those hold for the changes, starts and ends that the tally is told of. Telling it, and counting idle workers, are only tested, in all three ways, against a count made a tick at a time.
+Those hold for the changes, starts and ends on record. Recording them, and counting idle workers, are only tested, in all three ways, against a count made a tick at a time.
 
 The compiler also checks that reading a scenario, playing it and wording the report use no clock or other outside source, so the same scenario, options and seed give the same report.
 
