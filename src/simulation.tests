@@ -180,6 +180,26 @@ test "a relay outlasts a crash or the isolation of the worker that took it" {
     == ["a@1 0-1! +0", "a@1 5-35 +0", "b@1 35-36 +0"]
 }
 
+test "a job that's canceled while its worker is down never starts there" {
+  lines = ["workers 2", "0 submit wipe to 1 priority 1 work 10", "0 crash 1 for 100"]
+  expect runs_of(lines + ["{each(1..=4)} cancel wipe"], failing_over) == []
+}
+
+test "a restarted worker has heard its changes, though the worker that took them is cut off" {
+  fault = each("crash", "isolate")
+  lines = [
+    "workers 2",
+    "0 submit a to 1 priority 5 work 10",
+    "0 submit b to 1 priority 4 work 10",
+    "0 submit c to 1 priority 1 work 10",
+    "0 crash 1 for 2",
+    "1 cancel b",
+    "1 change c priority 99",
+    "1 {fault} 2 for 1000",
+  ]
+  expect runs_of(lines, failing_over) == ["c@1 2-12 +0", "a@1 12-22 +0"]
+}
+
 test "a cancel that fails over meets its job on the way" {
   lines = [
     "workers 2",
