@@ -71,6 +71,16 @@ type Simulation {
   claim every entry in @up.entries() { entry.key < @machines.size }
   claim every id, machine in @machines { @up.has(id) == (machine.outage is none) }
 
+  // A job's home has heard its newest version, or else is down and will hear it as it restarts.
+  claim every submitter in @submitters {
+    @machines.get(submitter.home) is some(home) and home.is_told(submitter.job)
+  }
+
+spec fn Machine.is_told(self, job: Job) -> Bool {
+  (@worker.ledger.records.get(job.id) is some(record) and record.job.version >= job.version)
+    or (@outage is some(outage) and outage.held.has(job))
+}
+
 // With no clock or other port to read, the same arguments always give the same outcome.
 pub fn play(scenario: Scenario, settings: Settings) -> Outcome uses nothing {
   var simulation = Simulation.new(scenario, settings)

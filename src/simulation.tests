@@ -305,20 +305,26 @@ test "each job has one owner at every tick, and ends with its newest change" (se
 
     // Where every message is lost, a relay stays with the worker that took it.
     strands_relays = settings.failover and settings.conditions.loss == 100
-    var latest = List<Job>()
     for machine in simulation.machines {
       record = machine.worker.ledger.records.get(id) else continue
-      if strands_relays and record.moves is none {
-        expect record.place == :sending(simulation.submitters[id].home)
-      } else {
-        expect record.place is :finished | :dropped | :sent(_)
-      }
-
-      if record.place is not :sent(_) { latest.push(record.job) }
+      if strands_relays and record.moves is none { continue }
+      expect record.place is :finished | :dropped | :sent(_)
+      if record.place is :sent(_) { continue }
+      expect Asked { priority: record.job.priority, is_canceled: record.job.is_canceled } == asked
     }
+  }
+}
 
-    job = latest.max_by(job => job.version) else panic("a worker has the job")
-    expect Asked { priority: job.priority, is_canceled: job.is_canceled } == asked
+test "a job that starts at its own worker does so with every change made by then" (seed: u32) {
+  var rng = random.new(seed)
+  scenario = random_scenario(edit rng, rng.between(2, 5))
+  settings = random_settings(edit rng)
+  lines = lines_of(scenario, settings.failover)
+  for run in play(scenario, settings).runs {
+    Start { at, worker, known, .. } = run.start
+    if not lines.any(line => line.job.id == known.id and line.home == worker) { continue }
+    expect asked_by(scenario, at)[known.id]
+      == Asked { priority: known.priority, is_canceled: false }
   }
 }
 
