@@ -1,7 +1,7 @@
 # Notes
 
 ## Open questions about the spec
-- With `--failover`, what should the next worker do with a change or a cancel of a job that it has never heard of? The ticket says only that it "takes it from there". For now it relays it to the job's own worker, as below. So a cancel of a job in a down worker's queue can come a few ticks after the restart, and too late, where without the option it comes in time. And a job that has moved to a third worker hears nothing until that restart.
+- With `--failover`, what should the next worker do with a change or a cancel of a job that it has never heard of? The ticket says only that it "takes it from there". For now it relays it to the job's own worker, as below. So a job that has moved to a third worker hears nothing until that restart.
 
 ## Rules that must always hold
 1. Two workers are never entitled to start the same job at once, even during an exchange or a restart, and no job finishes twice.
@@ -15,6 +15,7 @@
 9. Waits are exact: each tick that a job waits is counted once in `all`, and in just one band.
 10. With `--failover`, a new job is held for a restart only if every worker is down when it's submitted.
 11. Without `--failover`, no line goes to any worker but its own.
+12. A worker that restarts has heard every change and cancel of the jobs submitted to it before it starts anything, with or without `--failover`.
 
 ## Other rules that a user would notice
 - The right to start a traveling job passes to the receiver as soon as the sender writes the move down. The receiver can't use it until the job arrives, so "the most urgent job it owns" means among those that have arrived.
@@ -40,7 +41,8 @@
 
 With `--failover`:
 - A submission, a change or a cancel whose worker is down goes to the next one that's up, counting upward and going round, with no message and no delay. An isolated worker is up. Down is judged as the line happens, in the order within a tick that's given above.
-- If every worker is down, the line waits for its own worker, even if another restarts sooner. What another worker has taken isn't given to the first at its restart.
+- If every worker is down, the line waits for its own worker, even if another restarts sooner. A submission that another worker has taken isn't given to the first at its restart.
+- A change or a cancel whose own worker is down is always held for its restart as well. That worker then sends it after a job that has left, even if the job has already heard.
 - A new job counts as submitted to the worker that took it, with no move and the same place among equal priorities. That's its own worker from then on, where its changes go first.
 - The worker that takes a change or a cancel applies it if it has the job, and sends it along the trail if it has had the job. Otherwise it relays it to the job's own worker, and remembers it in case the job arrives first.
 - A relay is a handoff that moves nothing. It's counted, lost and sent again like any other, all through the outage, and with `--no-exchange` too.

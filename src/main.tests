@@ -539,7 +539,7 @@ test "a change and a cancel reach their jobs next door only with --failover" wit
       jobs         7 finished by tick 71, 1 canceled, 0 canceled too late
       starts       8 in all, 7 in order, 1 interrupted
       more urgent  3 in all, mean 0.38, worst 3
-      messages     24 sent, 0 repeated, 5 lost
+      messages     28 sent, 0 repeated, 5 lost
       """)
     expect run_command("run - {reliable}", input: input) == printed("""
       order  job   priority  worker  moves  start  end  more urgent  note

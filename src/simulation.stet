@@ -3,7 +3,7 @@ import random
 import sorted
 import ./dealing { Depth }
 import ./failover { Workers, first_up }
-import ./jobs { Job, JobId, Tick, Ticks, WorkerId }
+import ./jobs { Change, Job, JobId, Tick, Ticks, WorkerId }
 import ./network { Conditions, Network, Traffic }
 import ./observer { Observer }
 import ./scenario { Action, Scenario }
@@ -177,7 +177,15 @@ fn Simulation.wake(edit self, id: WorkerId) {
   if machine.outage?.until == @now and machine.outage.take() is some(outage) {
     _ = @up.put(id, ())
     machine.worker.restart(@now)
-    for job in outage.held { machine.worker.submit(job, @now) }
+    for at, job in outage.held {
+      invariant every _, known in (old @machines)[id].worker.ledger.records {
+        machine.is_told(known.job)
+      }
+
+      invariant every heard in outage.held[..at] { machine.is_told(heard) }
+
+      machine.worker.submit(job, @now)
+    }
   }
 }
 
@@ -196,15 +204,12 @@ fn Simulation.apply(edit self, action: Action) -> WorkerId {
 
   match action {
     :submit(job, named) => {
-      @submitters.push(Submitter { job, home: @taker_for(named) })
-      @submit_newest(job.id)
+      home = @taker_for(named)
+      @submit(job, home)
+      @submitters.push(Submitter { job, home })
+      home
     }
-    :change(id, change) => {
-      // Sending the canceled job once more would repeat its cancel, perhaps to another worker.
-      if @submitters[id].job.is_canceled and change is not :cancel { return @submitters[id].home }
-      @submitters[id].job = @submitters[id].job.changed(change)
-      @submit_newest(id)
-    }
+    :change(id, change) => @change(id, change)
     :crash(id, length) => {
       @crash(id, @now + length)
       id
@@ -236,19 +241,29 @@ spec fn steps(from: Int, to: Int, count: Int) -> Int {
   if to >= from { to - from } else { to + count - from }
 }
 
-fn Simulation.submit_newest(edit self, id: JobId) -> WorkerId {
-  Submitter { job, home } = @submitters[id]
-  @observer.submit(job)
+// Returns the worker that hears the change first.
+fn Simulation.change(edit self, id: JobId, change: Change) -> WorkerId {
+  Submitter { job: last, home } = @submitters[id]
+
+  // Sending the canceled job once more would repeat its cancel, perhaps to another worker.
+  if last.is_canceled and change is not :cancel { return home }
+  job = last.changed(change)
+  @submit(job, home)
+  @submitters[id].job = job
+
   taker = @taker_for(home)
-  if taker != home {
-    @worker(taker).relay(job, home, @now)
-  } else if edit @machines[home].outage is some(outage) {
+  if taker != home { @worker(taker).relay(job, home, @now) }
+  taker
+}
+
+// Gives a new job or a new version to its home, now or when that restarts.
+fn Simulation.submit(edit self, job: Job, home: WorkerId) {
+  @observer.submit(job)
+  if edit @machines[home].outage is some(outage) {
     outage.held.push(job)
   } else {
     @worker(home).submit(job, @now)
   }
-
-  taker
 }
 
 fn Simulation.crash(edit self, id: WorkerId, until: Tick) {

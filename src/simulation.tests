@@ -148,7 +148,8 @@ test "a job that fails over keeps its place among equals, and its changes go whe
   expect runs_of(lines + ["10 cancel b"], failing_over) == ["a@2 0-10 +0", "c@2 10-11 +0"]
 }
 
-test "a change to a job in the queue of a worker that's down is relayed to it after the restart" {
+test "a change to a job in the queue of a worker that's down is heard as it restarts" {
+  at = each(2, 3)
   lines = [
     "workers 2",
     "0 submit a to 1 priority 3 work 10",
@@ -156,28 +157,10 @@ test "a change to a job in the queue of a worker that's down is relayed to it af
     "0 submit c to 1 priority 1 work 10",
     "1 crash 1 for 19",
   ]
-  expect runs_of(lines + ["3 change c priority 9"], failing_over)
-    == ["a@1 0-1! +0", "a@1 20-30 +1", "c@1 30-40 +0", "b@1 40-50 +0"]
-
-  // A relay is sent every four ticks and takes two, so only the first of these is there at tick 20.
-  expect runs_of(lines + ["2 cancel a"], failing_over)
+  expect runs_of(lines + ["{at} change c priority 9"], failing_over)
+    == ["a@1 0-1! +0", "c@1 20-30 +0", "a@1 30-40 +0", "b@1 40-50 +0"]
+  expect runs_of(lines + ["{at} cancel a"], failing_over)
     == ["a@1 0-1! +0", "b@1 20-30 +0", "c@1 30-40 +0"]
-  expect runs_of(lines + ["3 cancel a"], failing_over)
-    == ["a@1 0-1! +0", "a@1 20-30 +0", "b@1 30-40 +0", "c@1 40-50 +0"]
-}
-
-test "a relay outlasts a crash or the isolation of the worker that took it" {
-  fault = each("crash", "isolate")
-  lines = [
-    "workers 2",
-    "0 submit a to 1 priority 2 work 30",
-    "0 submit b to 1 priority 1 work 1",
-    "1 crash 1 for 4",
-    "2 cancel b",
-  ]
-  expect runs_of(lines + ["3 {fault} 2 for 20"], failing_over) == ["a@1 0-1! +0", "a@1 5-35 +0"]
-  expect runs_of(lines + ["3 {fault} 2 for 40"], failing_over)
-    == ["a@1 0-1! +0", "a@1 5-35 +0", "b@1 35-36 +0"]
 }
 
 test "a job that's canceled while its worker is down never starts there" {
@@ -244,15 +227,15 @@ test "a second cancel fails over, but a priority change after a cancel doesn't c
 
 test "when every message is lost, a relay is retried until the last event, job or outage" {
   (last_line, sent) = each(
-    ("", 3),
+    ("", 1),
     ("22 isolate 1 for 99", 6),
     ("9 submit b to 2 priority 1 work 13", 6),
-    ("9 crash 1 for 8", 6),
+    ("9 crash 1 for 8", 4),
   )
   lines = ["workers 2", "0 submit a to 1 priority 1 work 5", "1 crash 1 for 4", "2 cancel a"]
   dead = Settings { ..failing_over, conditions: Conditions { ..steady.conditions, loss: 100 } }
   outcome = play(parse((lines[..] + [last_line]).join("\n")), dead)
-  expect outcome.canceled == [] and outcome.traffic.sent == sent and outcome.traffic.lost == sent
+  expect outcome.canceled == [0] and outcome.traffic.sent == sent and outcome.traffic.lost == sent
 }
 
 // Counts the workers that hold the job, the handoffs that would give it to one, and its submitter
@@ -357,7 +340,8 @@ fn is_down(events: [Event], worker: Int, now: Tick) -> Bool {
   })
 }
 
-data Line { at: Tick, job: Job, home: WorkerId, taker: WorkerId, is_held: Bool }
+// A line is held for its home, or is taken at once by a worker that's up, or both.
+data Line { at: Tick, job: Job, home: WorkerId, taker: WorkerId?, is_held: Bool }
 
 // Where each submission, change and cancel goes, by the ticket's words.
 fn lines_of(scenario: Scenario, failover: Bool) -> List<Line> {
@@ -375,16 +359,16 @@ fn lines_of(scenario: Scenario, failover: Bool) -> List<Line> {
     }
 
     tried = List.filled_by(if failover { count } else { 1 }, step => WorkerId((own + step) % count))
-    found = tried.filter(id => not is_down(scenario.events[..index], id, event.at)).first()
-    taker = found else own
-    home = if event.action is :submit(_, _) { taker } else { own }
-    lines.push(Line { at: event.at, job, home, taker, is_held: found is none })
+    taker = tried.filter(id => not is_down(scenario.events[..index], id, event.at)).first()
+    home = if event.action is :submit(_, _) { taker else own } else { own }
+    is_held = is_down(scenario.events[..index], home, event.at)
+    lines.push(Line { at: event.at, job, home, taker, is_held })
   }
 
   lines
 }
 
-test "each line goes at once to the right worker, or is held for its own" (seed: u32) {
+test "each line goes at once to the right worker, and is held if its own is down" (seed: u32) {
   var rng = random.new(seed)
   scenario = random_scenario(edit rng, rng.between(1, 5))
   settings = random_settings(edit rng)
@@ -400,10 +384,9 @@ test "each line goes at once to the right worker, or is held for its own" (seed:
 
     for line in lines.filter(line => line.at == tick) {
       expect simulation.submitters[line.job.id].home == line.home
-      if line.is_held {
-        held[line.taker].push(line.job)
-      } else {
-        record = simulation.machines[line.taker].worker.ledger.records[line.job.id]
+      if line.is_held { held[line.home].push(line.job) }
+      if line.taker is some(taker) {
+        record = simulation.machines[taker].worker.ledger.records[line.job.id]
         expect record.job.version >= line.job.version
       }
     }

@@ -26,8 +26,7 @@ for way in exchange apart; do
   expect_row "$way 500000 500000 0.00 0 0"
 done
 
-# One worker relays the cancels of a whole queue. They all arrive while the first job runs, unless
-# every message is lost, and the run ends either way.
+# A whole queue is canceled while its worker is down, and none of it runs, on any network.
 awk 'BEGIN {
   print "workers 2\n0 submit first to 1 priority 2 work 1000\n1 crash 1 for 10"
   for (job = 0; job < 100000; job++) print 0, "submit", job, "to 1 priority 1 work 1\n2 cancel", job
@@ -35,7 +34,7 @@ awk 'BEGIN {
 play run --summary --no-exchange
 expect_row 'jobs 1 finished by tick 1011, 100000 canceled, 0 canceled too late'
 play run --summary --loss 100 --max-delay 10000
-expect_row 'jobs 100001 finished by tick 101011, 0 canceled, 100000 canceled too late'
+expect_row 'jobs 1 finished by tick 1011, 100000 canceled, 0 canceled too late'
 
 # With changes and many crashes, every job still finishes once.
 "$PROGRAM" generate --jobs 200000 --span 1000000 --changes 100 --cancels 0 --crashes 50000 > scenario
