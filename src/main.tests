@@ -561,6 +561,103 @@ test "a change and a cancel reach their jobs next door only with --failover" wit
   })
 }
 
+test "with --failover, a cancel in a worker's outage stops its job, with no message"
+    with scenarios {
+  input = """
+    workers 2
+    0 submit wipe to 1 priority 1 work 10
+    0 crash 1 for 100
+    1 cancel wipe
+    """
+  with_tool(() => {
+    expect run_command("run - --failover", input: input) == printed("""
+      order  job   priority  worker  moves  start  end  more urgent  note
+          -  wipe                                                    canceled
+
+      jobs         0 finished, 1 canceled, 0 canceled too late
+      starts       0 in all, 0 in order, 0 interrupted
+      more urgent  nothing started
+      messages     0 sent, 0 repeated, 0 lost
+      """)
+  })
+}
+
+test "with --failover, a restarted worker goes by the changes made in its outage" with scenarios {
+  input = """
+    workers 2
+    0 submit a to 1 priority 5 work 10
+    0 submit b to 1 priority 4 work 10
+    0 submit c to 1 priority 1 work 10
+    0 isolate 2 for 1000
+    0 crash 1 for 2
+    1 cancel b
+    1 change c priority 99
+    """
+  with_tool(() => {
+    expect run_command("run - --failover {reliable}", input: input) == printed("""
+      order  job  priority  worker  moves  start  end  more urgent  note
+          1  c          99       1      0      2   12            0
+          2  a           5       1      0     12   22            0
+          -  b                                                      canceled
+
+      jobs         2 finished by tick 22, 1 canceled, 0 canceled too late
+      starts       2 in all, 2 in order, 0 interrupted
+      more urgent  0 in all, mean 0.00, worst 0
+      messages     2 sent, 0 repeated, 2 lost
+      """)
+  })
+}
+
+test "with --failover, the next worker remembers a cancel until its job arrives" with scenarios {
+  input = """
+    workers 2
+    0 submit report to 1 priority 3 work 20
+    0 submit wipe to 1 priority 1 work 10
+    9 crash 1 for 50
+    10 cancel wipe
+    """
+  slow = "--loss 0 --repeat 0 --min-delay 4 --max-delay 4"
+  with_tool(() => {
+    expect run_command("run - --failover {slow}", input: input) == printed("""
+      order  job     priority  worker  moves  start  end  more urgent  note
+          -  report         3       1      0      0    9            0  interrupted by a crash
+          1  report         3       1      0     59   79            0
+          -  wipe                                                      canceled
+
+      jobs         1 finished by tick 79, 1 canceled, 0 canceled too late
+      starts       2 in all, 2 in order, 1 interrupted
+      more urgent  0 in all, mean 0.00, worst 0
+      messages     10 sent, 0 repeated, 2 lost
+      """)
+  })
+}
+
+test "with --failover, a cancel in the longest outage costs no messages while it lasts"
+    with scenarios {
+  input = """
+    workers 2
+    0 submit long to 2 priority 9 work 20
+    0 submit a to 1 priority 8 work 10
+    0 submit b to 1 priority 7 work 10
+    0 submit c to 1 priority 6 work 10
+    8 crash 1 for 4294967295
+    10 cancel c
+    """
+  with_tool(() => {
+    expect run_command("compare - --failover", input: input) == printed("""
+      priority  queues    jobs           mean         p95       worst  worst job
+      all       shared       4          10.50          30          30  b
+      all       exchange     4  2147483653.50  4294967309  4294967309  b
+      all       apart        4  2147483654.50  4294967313  4294967313  b
+
+      queues    finished     by tick  more urgent        idle  messages
+      shared           3          40         0.00           0         0
+      exchange         3  4294967319         0.00  4294967289        16
+      apart            3  4294967323         0.00  4294967293         0
+      """)
+  })
+}
+
 test "both commands' help describes --failover" with scenarios {
   with_tool(() => {
     help = run_command("{each("run", "compare")} --help").stdout
