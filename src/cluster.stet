@@ -9,6 +9,7 @@ import ./ledger { Ledger, Record }
 import ./worker { Envelope, Policy, Worker }
 
 pub type Cluster {
+  policy: Policy,
   workers: List<Worker>,
   network: List<Envelope>,
   watched: JobId,
@@ -57,6 +58,11 @@ pub type Cluster {
     every envelope in worker.outbox() { is_true(envelope, @workers, @watched, @versions, @route) }
   }
 
+  // With exchanges off, no message is ever sent, of this job or any other.
+  claim if @policy.period is none {
+    @network.is_empty() and every worker in @workers { worker.is_apart() }
+  }
+
 spec fn is_true(
   envelope: Envelope,
   workers: [Worker],
@@ -67,7 +73,10 @@ spec fn is_true(
   match envelope.message {
     :summary(_) | :request(_) => true
     :handoff(handoff) => if handoff.job.id == watched {
-      is_one_of(handoff.job, versions) and route.get(handoff.moves) == handoff.to
+      // Only a worker that has had the job sends it or a change of it, and only to the next stop.
+      is_one_of(handoff.job, versions)
+        and route.get(handoff.moves - 1) == handoff.from
+        and route.get(handoff.moves) == handoff.to
     } else {
       true
     }
@@ -121,7 +130,7 @@ pub fn Cluster.new(policy: Policy, seeds: [Int], job: Job, home: WorkerId) -> Cl
   require home < seeds.size, job.version == 0
 
   workers = List.filled_by(seeds.size, id => Worker.new(id, policy, random.new(seeds[id])))
-  Cluster { workers, network: [], watched: job.id, versions: [job], route: [home] }
+  Cluster { policy, workers, network: [], watched: job.id, versions: [job], route: [home] }
 }
 
 // The submitter makes a new version, unless it has canceled the job.

@@ -436,6 +436,12 @@ test "a lone worker is one shared queue, and never strays" (seed: u32) {
   expect outcome.traffic.sent == 0
 }
 
+test "without exchanges, no message is sent" (seed: u32) {
+  var rng = random.new(seed)
+  scenario = random_scenario(edit rng, rng.between(2, 5))
+  expect play(scenario, Settings { ..random_settings(edit rng), period: none }).traffic.sent == 0
+}
+
 test "a scenario plays the same way each time" (seed: u32) {
   var rng = random.new(seed)
   scenario = random_scenario(edit rng, 4)

@@ -97,7 +97,19 @@ pub type Worker {
     }
   }
 
+  // With exchanges off, a worker that's sent nothing sends nothing.
+  claim every pub method except [receive] {
+    if (old self).is_apart() { @is_apart() }
+  }
+
 pub spec fn Worker.outbox(self) -> [Envelope] { @mail.outbox }
+
+// Whether exchanges are off, no job has left this worker, and it has nothing to send.
+pub spec fn Worker.is_apart(self) -> Bool {
+  @policy.period is none
+    and @mail.outbox.is_empty()
+    and every _, record in @ledger.records { record.place is not :sending(_) | :sent(_) }
+}
 
 spec fn Mail.is_sending(self, handoff: Handoff) -> Bool {
   @outbox.has(Envelope { from: handoff.from, to: handoff.to, message: :handoff(handoff) })
