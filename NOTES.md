@@ -1,7 +1,7 @@
 # Notes
 
 ## Open questions about the spec
-- With `--failover`, what should the next worker do with a change or a cancel of a job that it has never heard of? The ticket says only that it "takes it from there". For now it relays it to the job's own worker, as below. So a job that has moved to a third worker hears nothing until that restart.
+- With `--failover`, what should the next worker do with a change or a cancel of a job that it has never heard of? The ticket says only that it "takes it from there". For now it only remembers it, as below. So a job that has moved to a third worker hears nothing until that restart.
 
 ## Rules that must always hold
 1. Two workers are never entitled to start the same job at once, even during an exchange or a restart, and no job finishes twice.
@@ -16,6 +16,7 @@
 10. With `--failover`, a new job is held for a restart only if every worker is down when it's submitted.
 11. Without `--failover`, no line goes to any worker but its own.
 12. A worker that restarts has heard every change and cancel of the jobs submitted to it before it starts anything, with or without `--failover`.
+13. With `--no-exchange`, no message is sent.
 
 ## Other rules that a user would notice
 - The right to start a traveling job passes to the receiver as soon as the sender writes the move down. The receiver can't use it until the job arrives, so "the most urgent job it owns" means among those that have arrived.
@@ -44,9 +45,7 @@ With `--failover`:
 - If every worker is down, the line waits for its own worker, even if another restarts sooner. A submission that another worker has taken isn't given to the first at its restart.
 - A change or a cancel whose own worker is down is always held for its restart as well. That worker then sends it after a job that has left, even if the job has already heard.
 - A new job counts as submitted to the worker that took it, with no move and the same place among equal priorities. That's its own worker from then on, where its changes go first.
-- The worker that takes a change or a cancel applies it if it has the job, and sends it along the trail if it has had the job. Otherwise it relays it to the job's own worker, and remembers it in case the job arrives first.
-- A relay is a handoff that moves nothing. It's counted, lost and sent again like any other, all through the outage, and with `--no-exchange` too.
-- With `--loss 100` a relay never arrives. The run then ends with its last event, job or outage, and counts the messages up to that tick.
+- The worker that takes a change or a cancel applies it if it has the job, and sends it along the trail if it has had the job. Otherwise it sends nothing, and only remembers it, even through a restart, in case the job arrives.
 - A second cancel goes to a worker as the first did. A priority change after a cancel goes to none.
 
 In `compare`, `exchange` and `apart` follow the rules above. So does `shared`, but for messages, `--failover` and these:

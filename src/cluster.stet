@@ -36,7 +36,7 @@ pub type Cluster {
     }
   }
 
-  // Records all agree with the one route, and a relay leads to its start.
+  // Records all agree with the one route.
   claim every id, worker in @workers {
     if worker.ledger.records.get(@watched) is some(record) { is_on_route(record, id, @route) }
   }
@@ -48,7 +48,7 @@ pub type Cluster {
   claim every worker in @workers {
     if worker.ledger.records.get(@watched) is some(record) and record.place is :sent(to) {
       to < @workers.size
-        and has_reached(@workers[to].ledger, @watched, record.next_move(), record.job.version)
+        and has_reached(@workers[to].ledger, @watched, record.moves + 1, record.job.version)
     }
   }
 
@@ -97,21 +97,18 @@ spec fn is_true(
 spec fn is_one_of(job: Job, versions: [Job]) -> Bool { versions.get(job.version) == job }
 
 spec fn is_on_route(record: Record, worker: Int, route: [WorkerId]) -> Bool {
-  is_at_its_stop = if record.moves is some(moves) {
-    route.get(moves) == worker
-  } else {
-    route.get(0) != worker
-  }
-
-  is_at_its_stop and match record.place {
-    :sending(to) | :sent(to) => route.get(record.next_move()) == to
-    :waiting | :running | :finished | :dropped => record.next_move() == route.size
+  is_at_its_stop = route.get(record.moves) == worker
+  match record.place {
+    :remembered => route.get(0) != worker
+    :sending(to) | :sent(to) => is_at_its_stop and route.get(record.moves + 1) == to
+    :waiting | :running | :finished | :dropped => is_at_its_stop and record.moves + 1 == route.size
   }
 }
 
 spec fn has_reached(ledger: Ledger, id: JobId, moves: Int, version: Int) -> Bool {
   ledger.records.get(id) is some(record)
-    and record.next_move() > moves
+    and record.place is not :remembered
+    and record.moves >= moves
     and record.job.version >= version
 }
 
@@ -151,14 +148,14 @@ pub fn Cluster.submit(edit self, version: Size, now: Tick) {
 }
 
 // Any version may also be given to any other worker, whether or not the home is down.
-pub fn Cluster.relay(edit self, id: WorkerId, version: Size, now: Tick) {
+pub fn Cluster.hear(edit self, id: WorkerId, version: Size, now: Tick) {
   require id < @workers.size, id != @route[0], version < @versions.size
 
   claim if version == @versions.size - 1 {
     @workers[id].ledger.records.get(@watched)?.job == @newest()
   }
 
-  @workers[id].relay(@versions[version], @route[0], now)
+  @workers[id].hear(@versions[version], now)
 }
 
 pub fn Cluster.submit_another(edit self, id: WorkerId, job: Job, now: Tick) {
@@ -167,10 +164,10 @@ pub fn Cluster.submit_another(edit self, id: WorkerId, job: Job, now: Tick) {
   @workers[id].submit(job, now)
 }
 
-pub fn Cluster.relay_another(edit self, id: WorkerId, job: Job, home: WorkerId, now: Tick) {
-  require id < @workers.size, id != home, job.id != @watched
+pub fn Cluster.hear_another(edit self, id: WorkerId, job: Job, now: Tick) {
+  require id < @workers.size, job.id != @watched
 
-  @workers[id].relay(job, home, now)
+  @workers[id].hear(job, now)
 }
 
 pub fn Cluster.send(edit self, id: WorkerId) {
@@ -237,7 +234,7 @@ pub proof fn no_job_is_lost(cluster: Cluster) {
     or (last >= 1
       and cluster.workers[cluster.route[last - 1]].ledger.records.get(cluster.watched)
         is some(record)
-      and record.next_move() == last
+      and record.moves + 1 == last
       and record.place == :sending(cluster.route[last]))
 }
 
@@ -249,10 +246,12 @@ pub proof fn only_its_submitter_cancels_a_job(cluster: Cluster) {
   }
 }
 
-// Once any worker has taken in the submitter's newest version and nobody has a handoff of the job
-// left to send, its owner has that very version, with its priority and its cancel.
+// Once a worker that has had the job, such as its home, has taken in the submitter's newest version
+// and nobody has a handoff of the job left to send, its owner has that very version, with its
+// priority and its cancel.
 pub proof fn the_owner_has_what_was_submitted(cluster: Cluster, taker: WorkerId) {
   require taker < cluster.workers.size
+  require taker == cluster.route[0] or cluster.workers[taker].ledger.has_had(cluster.watched)
   require cluster.workers[taker].ledger.records.get(cluster.watched)?.job == cluster.newest()
   require every worker in cluster.workers { not is_sending(worker.ledger, cluster.watched) }
 
@@ -264,9 +263,9 @@ pub proof fn the_owner_has_what_was_submitted(cluster: Cluster, taker: WorkerId)
 }
 
 // Once nobody has a handoff of the job left to send, its owner has every change that any worker
-// has.
+// on its trail has.
 pub proof fn changes_reach_the_owner(cluster: Cluster, id: WorkerId) {
-  require id < cluster.workers.size
+  require id < cluster.workers.size, cluster.workers[id].ledger.has_had(cluster.watched)
   require every worker in cluster.workers { not is_sending(worker.ledger, cluster.watched) }
 
   spec owner = cluster.workers[cluster.route[cluster.route.size - 1]].ledger
@@ -275,7 +274,7 @@ pub proof fn changes_reach_the_owner(cluster: Cluster, id: WorkerId) {
   }
 
   decreases cluster.route.size
-    - (cluster.workers[id].ledger.records.get(cluster.watched)?.next_move() else 0)
+    - (cluster.workers[id].ledger.records.get(cluster.watched)?.moves else 0)
 
   if cluster.workers[id].ledger.records.get(cluster.watched)?.place is some(:sent(to)) {
     changes_reach_the_owner(cluster, to)

@@ -28,7 +28,7 @@ test "a job moves, and a late change follows it through a restart and repeated m
   ]
 }
 
-test "a change that a third worker takes reaches the job by way of its home" {
+test "a change that a third worker hears stays there, and reaches the job from its home" {
   // Only the first two exchange jobs, so the third never has this one.
   policy = Policy { worker_count: 2, depth: 4, period: 100, retry_after: 1 }
   var cluster = Cluster.new(policy, [1, 2, 3], Job { id: 0, work: 1, priority: 1 }, 0)
@@ -36,7 +36,8 @@ test "a change that a third worker takes reaches the job by way of its home" {
   for now in 0..8 {
     if now == 4 {
       cluster.change(:cancel)
-      cluster.relay(2, 1, now)
+      cluster.hear(2, 1, now)
+      cluster.submit(1, now)
     }
 
     for id in 0..3 {
@@ -52,6 +53,6 @@ test "a change that a third worker takes reaches the job by way of its home" {
   expect cluster.workers.map(worker => worker.ledger.records[0]) == [
     Record { job: canceled, moves: 0, place: :sent(1) },
     Record { job: canceled, moves: 1, place: :running },
-    Record { job: canceled, moves: none, place: :sent(0) },
+    Record { job: canceled, moves: 0, place: :remembered },
   ]
 }

@@ -8,13 +8,14 @@
 // A change travels the same way. A worker that hears a newer version of a job that has left sends
 // its last handoff again, with that version in it.
 //
-// A worker may also be given a change to a job that it has never had. It relays that to the job's
-// home, where the trail begins, by a handoff of move 0, which gives the home only what it's due.
+// A worker may also be given a change to a job that it has never had. It only remembers that, in
+// case the job arrives.
 import sorted
 import ./jobs { Job, JobId, Urgency, WorkerId, is_in_order, newest }
 
 // Where a job is, as far as this worker knows.
 pub type Place =
+  | remembered  // It has never been here, but a change to it has.
   | waiting
   | running
   | finished
@@ -22,14 +23,8 @@ pub type Place =
   | sending(WorkerId)  // It has left, and the receiver has yet to confirm this version.
   | sent(WorkerId)
 
-// `moves` is how many times the job had moved when it last came to this worker. It's none if the
-// job has never been here, and then `place` says how far the relay to its home has got.
-pub data Record { job: Job, moves: Size?, place: Place }
-
-// Returns the number of the handoff that this worker would send of the job.
-pub fn Record.next_move(self) -> Int {
-  if @moves is some(moves) { moves + 1 } else { 0 }
-}
+// `moves` is how many times the job had moved when it last came to this worker, or 0 if it hasn't.
+pub data Record { job: Job, moves: Size, place: Place }
 
 // Only a ledger can make these two, so other code can't alter one. But a spare ledger makes them as
 // well as a worker's own does, so deliver only those that a worker has sent.
@@ -54,11 +49,6 @@ pub type Ledger {
   // A job that's known to be canceled is never left waiting.
   claim every _, record in @records { not (record.place is :waiting and record.job.is_canceled) }
 
-  // A job that has never come here is never this worker's to start.
-  claim every _, record in @records {
-    if record.moves is none { record.place is :sending(_) | :sent(_) }
-  }
-
   // At most one job is running.
   claim every id, record in @records { (record.place is :running) == (@running == id) }
   claim if @running is some(id) { @records.has(id) }
@@ -82,7 +72,16 @@ pub type Ledger {
   claim every method { follows(self, old self) }
 
   // A worker makes up no job and no version. These three keep only the one that they're given.
-  claim every method except [submit, relay, receive] { has_same_jobs(self, old self) }
+  claim every method except [submit, hear, receive] { has_same_jobs(self, old self) }
+
+  // A job that has never come here is never this worker's to start or to send.
+  claim every method except [submit, receive] {
+    every id, record in @records { record.place is :remembered or (old self).has_had(id) }
+  }
+
+pub spec fn Ledger.has_had(self, id: JobId) -> Bool {
+  @records.get(id) is some(record) and record.place is not :remembered
+}
 
 // Whether no record is forgotten, no version is replaced by an older one, an ended job stays ended,
 // and a job ends only by running or by being canceled.
@@ -137,7 +136,7 @@ pub spec fn Ledger.owes(self, handoff: Handoff) -> Bool {
     and record.place == :sending(handoff.to)
     and handoff.from == @worker
     and handoff.job == record.job
-    and handoff.moves == record.next_move()
+    and handoff.moves == record.moves + 1
 }
 
 pub fn Ledger.new(worker: WorkerId) -> Ledger {
@@ -196,31 +195,12 @@ pub fn Ledger.submit(edit self, job: Job) {
   store(edit @records, edit @queue, edit @sending, record)
 }
 
-// Takes in a version of a job that was submitted to another worker, its home.
-pub fn Ledger.relay(edit self, job: Job, home: WorkerId) {
-  require home != @worker
+// Takes in a version of a job that was submitted to another worker.
+pub fn Ledger.hear(edit self, job: Job) {
+  claim has_heard(self, old self, job)
 
-  claim has_relayed(self, old self, job, home)
-
-  record = if @records.get(job.id) is some(known) {
-    updated(known, job)
-  } else {
-    Record { job, moves: none, place: :sending(home) }
-  }
-
-  store(edit @records, edit @queue, edit @sending, record)
-}
-
-// Whether the version was heard, brought no job here, and is owed to the home if the job was
-// unknown.
-pub spec fn has_relayed(after: Ledger, before: Ledger, job: Job, home: WorkerId) -> Bool {
-  has_heard(after, before, job)
-    and after.records.get(job.id) is some(record)
-    and if before.records.get(job.id) is some(known) {
-      record.moves == known.moves
-    } else {
-      record.moves is none and record.place == :sending(home)
-    }
+  known = @records.get(job.id) else Record { job, moves: 0, place: :remembered }
+  store(edit @records, edit @queue, edit @sending, updated(known, job))
 }
 
 // Gives a job to another worker, and returns the handoff to send. Only a waiting job can be given.
@@ -247,7 +227,7 @@ pub fn Ledger.unconfirmed(self, id: JobId) -> Handoff? {
 
   record = try @records.get(id)
   :sending(to) = record.place else return none
-  Handoff { from: @worker, to, job: record.job, moves: record.next_move() }
+  Handoff { from: @worker, to, job: record.job, moves: record.moves + 1 }
 }
 
 // Returns every handoff that's owed, in the order that this worker first heard of the jobs.
@@ -351,7 +331,8 @@ fn queued(job: Job) -> Place {
 // Returns a job's record once the worker has heard that this move brought this version to it.
 fn learned(known: Record?, heard: Job, moves: Size) -> Record {
   record = known else return Record { job: heard, moves, place: queued(heard) }
-  has_arrived = record.place is :sending(_) | :sent(_) and moves >= record.next_move()
+  has_arrived =
+    record.place is :remembered or (record.place is :sending(_) | :sent(_) and moves > record.moves)
   if not has_arrived { return updated(record, heard) }
   job = newest(record.job, heard)
   Record { job, moves, place: queued(job) }
@@ -363,7 +344,7 @@ fn updated(record: Record, heard: Job) -> Record {
   place: Place = match record.place {
     :waiting => queued(job)
     :sent(to) if job.version > record.job.version => :sending(to)
-    :running | :finished | :dropped | :sending(_) | :sent(_) => record.place
+    :remembered | :running | :finished | :dropped | :sending(_) | :sent(_) => record.place
   }
 
   Record { ..record, job, place }

@@ -144,48 +144,41 @@ test "a cancel that overtakes its job still stops it" {
   expect bo.start() is none
 }
 
-test "a change to a job that a worker has never had goes to its home, and makes no second owner" {
-  var ann = ledger_with(0, [job(0, 1), job(1, 5)]), bo = Ledger.new(1)
+test "a change to a job that a worker has never had is only remembered" {
+  var bo = Ledger.new(1)
   lowered = job(0, 1).changed(:set_priority(0))
-  bo.relay(lowered, 0)
-  first_receipt = ann.receive(bo.owed(0))
-  bo.confirm(first_receipt)
-  expect bo.unconfirmed(0) is none and ann.records[0].job == lowered
-
-  bo.relay(lowered.changed(:set_priority(9)), 0)
-  bo.confirm(first_receipt)
-  _ = ann.receive(bo.owed(0))
-  expect ann.run_all() == [0, 1] and bo.start() is none and bo.hand_over(0, 0) is none
+  raised = lowered.changed(:set_priority(9))
+  for version in [lowered, raised, lowered] { bo.hear(version) }
+  expect bo.records[0] == Record { job: raised, moves: 0, place: :remembered }
+  expect bo.all_unconfirmed() == [] and bo.start() is none and bo.hand_over(0, 0) is none
 }
 
-test "a relayed change is applied where the job is, or follows it from where it has been" {
+test "a change is applied where the job is, or follows it from where it has been" {
   var ann = ledger_with(0, [job(0, 1)]), bo = Ledger.new(1), cy = ledger_with(2, [job(1, 5)])
   _ = bo.receive(ann.give(0, 1))
   lowered = job(0, 1).changed(:set_priority(0))
-  bo.relay(lowered, 0)
+  bo.hear(lowered)
   expect bo.records[0] == Record { job: lowered, moves: 1, place: :waiting }
 
   bo.confirm(cy.receive(bo.give(0, 2)))
-  bo.relay(lowered.changed(:set_priority(9)), 0)
+  bo.hear(lowered.changed(:set_priority(9)))
   _ = cy.receive(bo.owed(0))
   expect cy.run_all() == [0, 1]
 }
 
-test "a cancel that's being relayed stops its job, if that comes to the same worker" {
+test "a remembered cancel stops its job, if that comes to the same worker" {
   var ann = ledger_with(0, [job(0, 1)]), bo = Ledger.new(1)
   slow = ann.give(0, 1)
-  bo.relay(job(0, 1).changed(:cancel), 0)
+  bo.hear(job(0, 1).changed(:cancel))
   _ = bo.receive(slow)
   expect bo.records[0].place is :dropped and bo.unconfirmed(0) is none
 }
 
-test "a late relay neither brings a job back to its home nor replaces a newer change" {
-  var ann = ledger_with(0, [job(0, 1)]), bo = Ledger.new(1)
+test "a remembered change doesn't replace a newer one that comes with its job" {
   lowered = job(0, 1).changed(:set_priority(0))
   raised = lowered.changed(:set_priority(9))
-  bo.relay(lowered, 0)
-  ann.submit(raised)
-  _ = ann.give(0, 2)
-  _ = ann.receive(bo.owed(0))
-  expect ann.records[0] == Record { job: raised, moves: 0, place: :sending(2) }
+  var ann = ledger_with(0, [raised]), bo = Ledger.new(1)
+  bo.hear(lowered)
+  _ = bo.receive(ann.give(0, 1))
+  expect bo.records[0] == Record { job: raised, moves: 1, place: :waiting }
 }

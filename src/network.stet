@@ -44,8 +44,6 @@ pub fn Network.send(edit self, take envelope: Envelope, now: Tick) {
   @launch(envelope, now)
 }
 
-pub fn Network.loses_everything(self) -> Bool { @conditions.loss == 100 }
-
 pub fn Network.next_arrival(self) -> Tick? { @in_flight.peek()?.arrives }
 
 // Removes and returns the next message that has arrived by now.

@@ -124,14 +124,8 @@ fn Simulation.new(scenario: Scenario, settings: Settings) -> Simulation {
 
 // Returns none once nothing is left to happen.
 fn Simulation.next_tick(self) -> Tick? {
-  if @network.loses_everything() and @has_only_messages_left() { return none }
   ticks = [@scenario.events.get(@events_done)?.at, @network.next_arrival(), @alarms.first()?.0]
   ticks.filter_map(tick => tick).min()
-}
-
-// A worker that's up and free has no job waiting, but it would retry a lost relay for ever.
-fn Simulation.has_only_messages_left(self) -> Bool {
-  @events_done == @scenario.events.size and @running.is_empty() and @up.size == @machines.size
 }
 
 fn Simulation.play_tick(edit self, now: Tick) {
@@ -252,7 +246,7 @@ fn Simulation.change(edit self, id: JobId, change: Change) -> WorkerId {
   @submitters[id].job = job
 
   taker = @taker_for(home)
-  if taker != home { @worker(taker).relay(job, home, @now) }
+  if taker != home { @worker(taker).hear(job, @now) }
   taker
 }
 
@@ -300,7 +294,7 @@ fn Simulation.start_jobs(edit self, awake: [WorkerId]) {
 
   for (id, known) in started {
     job = @submitters[known.id].job
-    moves = @worker(id).ledger.records[job.id].moves else panic("the job is here")
+    moves = @worker(id).ledger.records[job.id].moves
     more_urgent = @observer.count_waiting_above(job.priority)
     @running[id] = Start { at: @now, worker: id, job, known, moves, more_urgent }
     _ = @alarms.add((@now + job.work, id))

@@ -225,17 +225,11 @@ test "a second cancel fails over, but a priority change after a cancel doesn't c
     == ["a@1 0-8! +0", "b@2 6-8! +0", "a@1 98-148 +0"]
 }
 
-test "when every message is lost, a relay is retried until the last event, job or outage" {
-  (last_line, sent) = each(
-    ("", 1),
-    ("22 isolate 1 for 99", 6),
-    ("9 submit b to 2 priority 1 work 13", 6),
-    ("9 crash 1 for 8", 4),
-  )
+test "when every message is lost, a cancel still reaches its worker, and the run ends" {
   lines = ["workers 2", "0 submit a to 1 priority 1 work 5", "1 crash 1 for 4", "2 cancel a"]
   dead = Settings { ..failing_over, conditions: Conditions { ..steady.conditions, loss: 100 } }
-  outcome = play(parse((lines[..] + [last_line]).join("\n")), dead)
-  expect outcome.canceled == [0] and outcome.traffic.sent == sent and outcome.traffic.lost == sent
+  outcome = play(parse(lines.join("\n")), dead)
+  expect outcome.canceled == [0] and outcome.traffic.sent == 0
 }
 
 // Counts the workers that hold the job, the handoffs that would give it to one, and its submitter
@@ -246,11 +240,11 @@ fn Simulation.count_entitled(self, id: JobId) -> Int {
     record = machine.worker.ledger.records.get(id) else continue
     match record.place {
       :waiting | :running | :finished | :dropped => count += 1
-      :sending(to) => if record.moves is some(moves)
-          and (@machines[to].worker.ledger.records.get(id)?.moves else 0) <= moves {
+      :sending(to) => if (@machines[to].worker.ledger.records.get(id)?.moves else 0)
+          <= record.moves {
         count += 1
       }
-      :sent(_) => {}
+      :remembered | :sent(_) => {}
     }
   }
 
@@ -286,13 +280,10 @@ test "each job has one owner at every tick, and ends with its newest change" (se
     expect finishes + outcome.canceled.count(canceled => canceled == id) == 1
     expect finishes == 1 or asked.is_canceled
 
-    // Where every message is lost, a relay stays with the worker that took it.
-    strands_relays = settings.failover and settings.conditions.loss == 100
     for machine in simulation.machines {
       record = machine.worker.ledger.records.get(id) else continue
-      if strands_relays and record.moves is none { continue }
-      expect record.place is :finished | :dropped | :sent(_)
-      if record.place is :sent(_) { continue }
+      expect record.place is :finished | :dropped | :sent(_) | :remembered
+      if record.place is :sent(_) | :remembered { continue }
       expect Asked { priority: record.job.priority, is_canceled: record.job.is_canceled } == asked
     }
   }

@@ -7,8 +7,8 @@ import random
 import ./dealing { Depth, deal }
 import ./jobs { Job, JobId, Tick, Ticks, Urgency, WorkerId, is_in_order }
 import ./ledger {
-  Handoff, Ledger, Receipt, Record, follows, has_heard, has_placed, has_recovered, has_relayed,
-  has_same_jobs, has_started,
+  Handoff, Ledger, Receipt, Record, follows, has_heard, has_placed, has_recovered, has_same_jobs,
+  has_started,
 }
 
 pub type Message = summary(Summary) | request(List<JobId>) | handoff(Handoff) | receipt(Receipt)
@@ -46,12 +46,12 @@ pub type Worker {
 }
   // The ledger's own rules hold here too, where code could put another ledger in its place.
   claim every method { follows(@ledger, old @ledger) and @policy == old @policy }
-  claim every method except [submit, relay, receive] { has_same_jobs(@ledger, old @ledger) }
+  claim every method except [submit, hear, receive] { has_same_jobs(@ledger, old @ledger) }
   claim every method except [start, finish, restart] { @ledger.running == (old @ledger).running }
 
   // Only these write to the ledger, and the cluster's proof drives each of them. To add one here,
   // add it to Cluster too.
-  claim every pub method except [submit, relay, receive, start, finish, restart] {
+  claim every pub method except [submit, hear, receive, start, finish, restart] {
     identical(@ledger, old @ledger)
   }
 
@@ -197,14 +197,12 @@ pub fn Worker.submit(edit self, job: Job, now: Tick) {
   @mail.forward_news(owed, @ledger.unconfirmed(job.id), now)
 }
 
-// Takes in a change to a job that was submitted to another worker, its home.
-pub fn Worker.relay(edit self, job: Job, home: WorkerId, now: Tick) {
-  require home != @ledger.worker
-
-  claim has_relayed(@ledger, old @ledger, job, home)
+// Takes in a change to a job that was submitted to another worker.
+pub fn Worker.hear(edit self, job: Job, now: Tick) {
+  claim has_heard(@ledger, old @ledger, job)
 
   owed = @ledger.unconfirmed(job.id)
-  @ledger.relay(job, home)
+  @ledger.hear(job)
   @mail.forward_news(owed, @ledger.unconfirmed(job.id), now)
 }
 

@@ -110,17 +110,13 @@ test "a change is sent on after a job that has left" {
   expect bo.waiting() == []
 }
 
-test "a relay is sent again until its receipt comes, even after a restart" {
-  var ann = worker_with(0, [0, 1]), bo = worker_with(1, [])
-  bo.relay(job(1).changed(:cancel), 0, 0)
-  relay = bo.take_outbox()
-  expect relay.map(envelope => envelope.to) == [0]
-  bo.run_timers(6)
-  expect bo.take_outbox() == relay
-  bo.restart(7)
-  expect bo.mail.outbox == relay
+test "a change to a job that a worker has never had isn't sent, and outlasts a restart" {
+  var bo = worker_with(1, [])
+  bo.hear(job(1).changed(:cancel), 0)
+  expect bo.take_outbox() == [] and bo.next_timer() is none
+  bo.restart(0)
+  expect bo.take_outbox() == [] and bo.next_timer() is none
 
-  talk(edit ann, edit bo)
-  bo.run_timers(13)
-  expect ann.waiting() == [] and bo.take_outbox() == [] and bo.next_timer() is none
+  bo.receive_all(giver().1)
+  expect bo.ledger.records[1].place is :dropped
 }
