@@ -658,6 +658,35 @@ test "with --failover, a cancel in the longest outage costs no messages while it
   })
 }
 
+test "with --failover, a cancel goes to the worker that has its job" with scenarios {
+  input = """
+    workers 3
+    0 submit l1 to 1 priority 9 work 50
+    0 submit l2 to 2 priority 9 work 200
+    0 submit l3 to 3 priority 9 work 20
+    0 submit x to 1 priority 8 work 5
+    0 submit y to 1 priority 7 work 5
+    4 crash 1 for 100
+    5 cancel y
+    """
+  with_tool(() => {
+    expect run_command("run - --failover {reliable}", input: input) == printed("""
+      order  job  priority  worker  moves  start  end  more urgent  note
+          -  l1          9       1      0      0    4            0  interrupted by a crash
+          1  l3          9       3      0      0   20            0
+          2  x           8       3      1    107  112            0
+          3  l1          9       1      0    104  154            0
+          4  l2          9       2      0      0  200            0
+          -  y                                                      canceled
+
+      jobs         4 finished by tick 200, 1 canceled, 0 canceled too late
+      starts       5 in all, 5 in order, 1 interrupted
+      more urgent  0 in all, mean 0.00, worst 0
+      messages     13 sent, 0 repeated, 1 lost
+      """)
+  })
+}
+
 test "both commands' help describes --failover" with scenarios {
   with_tool(() => {
     help = run_command("{each("run", "compare")} --help").stdout
