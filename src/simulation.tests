@@ -386,6 +386,52 @@ test "each line goes at once to the right worker, and is held if its own is down
   }
 }
 
+// Plays a change or a cancel, and checks it against a search of every worker.
+fn Simulation.expect_heard_by_one(edit self, id: JobId, change: Change) {
+  Submitter { job: last, home } = @submitters[id]
+  up = List
+    .filled_by(@machines.size, step => WorkerId((home + step) % @machines.size))
+    .filter(worker => @machines[worker].outage is none)
+  holder = up.first_where(worker => {
+    @machines[worker].worker.ledger.records.get(id)?.place is some(:waiting | :running)
+  })
+
+  is_ignored = last.is_canceled and change is not :cancel
+  chosen = if is_ignored { none } else if up.has(home) { home } else { holder else up.first() }
+  before = @machines.map(machine => machine.worker.ledger.records.get(id))
+  _ = @apply(:change(id, change))
+  for worker, machine in @machines {
+    record = machine.worker.ledger.records.get(id)
+    expect if chosen == worker {
+      record?.job == last.changed(change)
+    } else {
+      record == before[worker]
+    }
+  }
+}
+
+test "a change that fails over is heard where its job is, or else by the next worker" (seed: u32) {
+  var rng = random.new(seed)
+  scenario = random_scenario(edit rng, rng.between(2, 5))
+  var simulation =
+    Simulation.new(scenario, Settings { ..random_settings(edit rng), failover: true })
+  while simulation.next_tick() is some(tick) {
+    // A copy plays the tick's lines one at a time, since the job may move later in the tick.
+    var stepped = copy simulation
+    stepped.now = tick
+    for id in 0..scenario.worker_count { stepped.wake(id) }
+    for event in scenario.events.filter(event => event.at == tick) {
+      if event.action is :change(id, change) {
+        stepped.expect_heard_by_one(id, change)
+      } else {
+        _ = stepped.apply(event.action)
+      }
+    }
+
+    simulation.play_tick(tick)
+  }
+}
+
 test "failover changes nothing if no line finds its worker down" (seed: u32) {
   var rng = random.new(seed)
   scenario = random_scenario(edit rng, rng.between(1, 5))
