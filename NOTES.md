@@ -1,7 +1,7 @@
 # Notes
 
 ## Open questions about the spec
-- With `--failover`, what should the next worker do with a change or a cancel of a job that it has never heard of? The ticket says only that it "takes it from there". For now it only remembers it, as below. So a job that has moved to a third worker hears nothing until that restart.
+None.
 
 ## Rules that must always hold
 1. Two workers are never entitled to start the same job at once, even during an exchange or a restart, and no job finishes twice.
@@ -41,10 +41,11 @@
 - A generated job has a priority from 1 to 100 and takes 1 to 40 ticks. Its change or cancel comes within 100 ticks, and a generated crash lasts up to 100.
 
 With `--failover`:
-- A submission, a change or a cancel whose worker is down goes to the next one that's up, counting upward and going round, with no message and no delay. An isolated worker is up. Down is judged as the line happens, in the order within a tick that's given above.
-- If every worker is down, the line waits for its own worker, even if another restarts sooner. A submission that another worker has taken isn't given to the first at its restart.
-- A change or a cancel whose own worker is down is always held for its restart as well. That worker then sends it after a job that has left, even if the job has already heard.
-- A new job counts as submitted to the worker that took it, with no move and the same place among equal priorities. That's its own worker from then on, where its changes go first.
+- A submission whose worker is down goes to the next one that's up, counting upward and going round, with no message and no delay. An isolated worker is up. Down is judged as the line happens, in the order within a tick that's given above.
+- If every worker is down, it waits for its own worker, even if another restarts sooner. A submission that another worker has taken isn't given to the first at its restart.
+- A new job counts as submitted to the worker that took it, with no move and the same place among equal priorities. That's its own worker from then on, where its changes go.
+- A change or a cancel whose own worker is down is always held for its restart. That worker then sends it after a job that has left, even if the job has already heard.
+- It also goes at once, with no message, to just one worker that's up: the one that has the job waiting or running as that line happens, or if none does, the next that's up.
 - The worker that takes a change or a cancel applies it if it has the job, and sends it along the trail if it has had the job. Otherwise it sends nothing, and only remembers it, even through a restart, in case the job arrives.
 - A second cancel goes to a worker as the first did. A priority change after a cancel goes to none.
 

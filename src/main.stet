@@ -24,7 +24,7 @@ data RunOptions {
   depth: Depth = 8,      // how many jobs a summary lists and a deal shares out
   period: Ticks = 5,     // ticks between one worker's summaries
   no_exchange: Bool,     // keep the queues apart, for comparison
-  failover: Bool,        // submit, change or cancel at the next worker if a job's own is down
+  failover: Bool,        // if a job's own worker is down, try its holder or the next worker
   loss: Percent = 10,    // chance that a message is lost
   repeat: Percent = 5,   // chance that a message is repeated
   min_delay: Ticks = 1,  // fewest ticks that a message takes
@@ -37,7 +37,7 @@ data CompareOptions {
   handout: u32 = 0,      // fewest ticks between the shared queue's starts
   depth: Depth = 8,      // how many jobs a summary lists and a deal shares out
   period: Ticks = 5,     // ticks between one worker's summaries
-  failover: Bool,        // submit, change or cancel at the next worker if a job's own is down
+  failover: Bool,        // if a job's own worker is down, try its holder or the next worker
   loss: Percent = 10,    // chance that a message is lost
   repeat: Percent = 5,   // chance that a message is repeated
   min_delay: Ticks = 1,  // fewest ticks that a message takes

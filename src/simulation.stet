@@ -215,7 +215,7 @@ fn Simulation.apply(edit self, action: Action) -> WorkerId {
   }
 }
 
-// Returns the worker that's to take a line meant for `home`, now or when it restarts.
+// Returns `home`, unless a line that's meant for it fails over to the next worker that's up.
 fn Simulation.taker_for(self, home: WorkerId) -> WorkerId {
   spec count = @machines.size
   claim if @failover and any machine in @machines { machine.outage is none } {
@@ -245,9 +245,27 @@ fn Simulation.change(edit self, id: JobId, change: Change) -> WorkerId {
   @submit(job, home)
   @submitters[id].job = job
 
-  taker = @taker_for(home)
+  if not @failover or @machines[home].outage is none { return home }
+  taker = @holder_of(id) else @taker_for(home)
   if taker != home { @worker(taker).hear(job, @now) }
   taker
+}
+
+// Returns the worker that's up and has the job waiting or running, by following the job's trail.
+fn Simulation.holder_of(self, id: JobId) -> WorkerId? {
+  var stop = @submitters[id].home, moves = 0
+  loop {
+    record = try @machines[stop].worker.ledger.records.get(id)
+    if record.moves < moves { return none }  // The job is still on its way to this stop.
+    match record.place {
+      :sending(to) | :sent(to) => {
+        stop = to
+        moves = record.moves + 1
+      }
+      :waiting | :running => return if @machines[stop].outage is none { stop } else { none }
+      :remembered | :finished | :dropped => return none
+    }
+  }
 }
 
 // Gives a new job or a new version to its home, now or when that restarts.

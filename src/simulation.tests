@@ -331,16 +331,20 @@ fn is_down(events: [Event], worker: Int, now: Tick) -> Bool {
   })
 }
 
-// A line is held for its home, or is taken at once by a worker that's up, or both.
-data Line { at: Tick, job: Job, home: WorkerId, taker: WorkerId?, is_held: Bool }
+data Line { at: Tick, job: Job, home: WorkerId, is_held: Bool }
 
-// Where each submission, change and cancel goes, by the ticket's words.
+// Each submission, change and cancel, and its job's own worker, by the ticket's words.
 fn lines_of(scenario: Scenario, failover: Bool) -> List<Line> {
   count = Int(scenario.worker_count)
+  tries = if failover { count } else { 1 }
   var lines = List<Line>()
   for index, event in scenario.events {
-    (job, own) = match event.action {
-      :submit(job, named) => (job, named)
+    earlier = scenario.events[..index]
+    (job, home) = match event.action {
+      :submit(job, named) => {
+        tried = List.filled_by(tries, step => WorkerId((named + step) % count))
+        (job, tried.first_where(id => not is_down(earlier, id, event.at)) else named)
+      }
       :change(id, change) => {
         last = lines.last_where(line => line.job.id == id) else panic("the job was submitted")
         if last.job.is_canceled and change is not :cancel { continue }
@@ -349,17 +353,13 @@ fn lines_of(scenario: Scenario, failover: Bool) -> List<Line> {
       :crash(_, _) | :isolate(_, _) => continue
     }
 
-    tried = List.filled_by(if failover { count } else { 1 }, step => WorkerId((own + step) % count))
-    taker = tried.filter(id => not is_down(scenario.events[..index], id, event.at)).first()
-    home = if event.action is :submit(_, _) { taker else own } else { own }
-    is_held = is_down(scenario.events[..index], home, event.at)
-    lines.push(Line { at: event.at, job, home, taker, is_held })
+    lines.push(Line { at: event.at, job, home, is_held: is_down(earlier, home, event.at) })
   }
 
   lines
 }
 
-test "each line goes at once to the right worker, and is held if its own is down" (seed: u32) {
+test "each line goes at once to its job's own worker, or is held for it" (seed: u32) {
   var rng = random.new(seed)
   scenario = random_scenario(edit rng, rng.between(1, 5))
   settings = random_settings(edit rng)
@@ -375,9 +375,10 @@ test "each line goes at once to the right worker, and is held if its own is down
 
     for line in lines.filter(line => line.at == tick) {
       expect simulation.submitters[line.job.id].home == line.home
-      if line.is_held { held[line.home].push(line.job) }
-      if line.taker is some(taker) {
-        record = simulation.machines[taker].worker.ledger.records[line.job.id]
+      if line.is_held {
+        held[line.home].push(line.job)
+      } else {
+        record = simulation.machines[line.home].worker.ledger.records[line.job.id]
         expect record.job.version >= line.job.version
       }
     }
