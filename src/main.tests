@@ -687,6 +687,69 @@ test "with --failover, a cancel goes to the worker that has its job" with scenar
   })
 }
 
+test "a job that failed over isn't dealt back to the worker that's down" with scenarios {
+  input = """
+    workers 2
+    0 submit report to 1 priority 3 work 20
+    0 submit tidy to 1 priority 1 work 5
+    1 crash 1 for 1000
+    1 submit alarm to 1 priority 99 work 4
+    1 submit page to 1 priority 98 work 4
+    """
+  with_tool(() => {
+    expect run_command("run - --failover {reliable}", input: input) == printed("""
+      order  job     priority  worker  moves  start   end  more urgent  note
+          -  report         3       1      0      0     1            0  interrupted by a crash
+          1  alarm         99       2      0      1     5            0
+          2  page          98       2      0      5     9            0
+          3  tidy           1       2      1   1004  1009            0
+          4  report         3       1      0   1001  1021            0
+
+      jobs         4 finished by tick 1021, 0 canceled, 0 canceled too late
+      starts       5 in all, 5 in order, 1 interrupted
+      more urgent  0 in all, mean 0.00, worst 0
+      messages     7 sent, 0 repeated, 2 lost
+      """)
+  })
+}
+
+test "a job that failed over isn't dealt back by a third worker either" with scenarios {
+  input = """
+    workers 3
+    0 submit report to 1 priority 3 work 20
+    0 submit tidy to 1 priority 1 work 5
+    0 submit long to 3 priority 100 work 30
+    0 submit next to 3 priority 2 work 5
+    10 crash 1 for 1000
+    10 submit alarm to 1 priority 99 work 4
+    10 submit page to 1 priority 98 work 4
+    10 submit call to 1 priority 97 work 4
+    10 submit mail to 1 priority 96 work 4
+    10 submit note to 1 priority 95 work 4
+    """
+  slow = "--loss 0 --repeat 0 --max-delay 9 --period 3 --seed 646"
+  with_tool(() => {
+    expect run_command("run - --failover {slow}", input: input) == printed("""
+      order  job     priority  worker  moves  start   end  more urgent  note
+          -  report         3       1      0      0    10            0  interrupted by a crash
+          1  alarm         99       2      0     10    14            0
+          2  page          98       2      0     14    18            0
+          3  mail          96       2      0     18    22            1
+          4  next           2       2      1     22    27            3
+          5  long         100       3      0      0    30            0
+          6  note          95       2      2     27    31            1
+          7  call          97       3      1     30    34            0
+          8  tidy           1       3      1   1023  1028            0
+          9  report         3       1      0   1010  1030            0
+
+      jobs         9 finished by tick 1030, 0 canceled, 0 canceled too late
+      starts       10 in all, 7 in order, 1 interrupted
+      more urgent  5 in all, mean 0.50, worst 3
+      messages     41 sent, 0 repeated, 6 lost
+      """)
+  })
+}
+
 test "both commands' help describes --failover" with scenarios {
   with_tool(() => {
     help = run_command("{each("run", "compare")} --help").stdout
