@@ -433,6 +433,39 @@ test "a change that fails over is heard where its job is, or else by the next wo
   }
 }
 
+// Whether the worker is down at the end of each of these ticks.
+fn stays_down(scenario: Scenario, worker: Int, from: Tick, to: Tick) -> Bool {
+  for tick in from..=to {
+    happened = scenario.events.filter(event => event.at <= tick)
+    if not is_down(happened, worker, tick) { return false }
+  }
+
+  true
+}
+
+test "a job that failed over never goes to a worker that has been down ever since" (seed: u32) {
+  var rng = random.new(seed)
+  scenario = random_scenario(edit rng, rng.between(2, 5))
+  failed_over = lines_of(scenario, true).filter(line => {
+    scenario.events.any(event => {
+      event.action is :submit(job, named) and job == line.job and named != line.home
+    })
+  })
+
+  settings = Settings { ..random_settings(edit rng), failover: true }
+  var simulation = Simulation.new(scenario, settings)
+  while simulation.next_tick() is some(tick) {
+    simulation.play_tick(tick)
+    for line in failed_over {
+      for machine in simulation.machines {
+        if machine.worker.ledger.records.get(line.job.id)?.place is some(:sending(to)) {
+          expect not stays_down(scenario, to, line.at, tick)
+        }
+      }
+    }
+  }
+}
+
 test "failover changes nothing if no line finds its worker down" (seed: u32) {
   var rng = random.new(seed)
   scenario = random_scenario(edit rng, rng.between(1, 5))
