@@ -17,6 +17,7 @@ None.
 11. Without `--failover`, no line goes to any worker but its own.
 12. A worker that restarts has heard every change and cancel of the jobs submitted to it before it starts anything, with or without `--failover`.
 13. With `--no-exchange`, no message is sent.
+14. A job that failed over never goes to a worker that has been down ever since its submission.
 
 ## Other rules that a user would notice
 - The right to start a traveling job passes to the receiver as soon as the sender writes the move down. The receiver can't use it until the job arrives, so "the most urgent job it owns" means among those that have arrived.
@@ -44,6 +45,7 @@ With `--failover`:
 - A submission whose worker is down goes to the next one that's up, counting upward and going round, with no message and no delay. An isolated worker is up. Down is judged as the line happens, in the order within a tick that's given above.
 - If every worker is down, it waits for its own worker, even if another restarts sooner. A submission that another worker has taken isn't given to the first at its restart.
 - A new job counts as submitted to the worker that took it, with no move and the same place among equal priorities. That's its own worker from then on, where its changes go.
+- A job has failed over if a worker other than the one named took its submission. No worker hands it over in answer to a summary made in a tick before that. It still takes its turn in that deal, but stays where it is, and the rest of the deal goes ahead.
 - A change or a cancel whose own worker is down is always held for its restart. That worker then sends it after a job that has left, even if the job has already heard.
 - It also goes at once, with no message, to just one worker that's up: the one that has the job waiting or running as that line happens, or if none does, the next that's up.
 - The worker that takes a change or a cancel applies it if it has the job, and sends it along the trail if it has had the job. Otherwise it sends nothing, and only remembers it, even through a restart, in case the job arrives.

@@ -27,13 +27,14 @@ pub data Job {
   priority: Priority,
   is_canceled: Bool = false,
   version: Size = 0,
+  failed_over_at: u32? = none,  // The tick of its submission, if the worker named didn't take it.
 }
 
 pub type Change = set_priority(Priority) | cancel
 
 // Returns the job's next version. A cancel is final, so a canceled job has no later one.
 pub fn Job.changed(self, change: Change) -> Job {
-  claim result.id == @id and result.work == @work
+  claim result.id == @id and result.work == @work and result.failed_over_at == @failed_over_at
   claim if @is_canceled { result == self } else { result.version > @version }
   claim @is_canceled or match change {
     :set_priority(priority) => result.priority == priority and not result.is_canceled

@@ -197,8 +197,9 @@ fn Simulation.apply(edit self, action: Action) -> WorkerId {
   }
 
   match action {
-    :submit(job, named) => {
+    :submit(asked, named) => {
       home = @taker_for(named)
+      job = if home == named { asked } else { Job { ..asked, failed_over_at: u32(@now) } }
       @submit(job, home)
       @submitters.push(Submitter { job, home })
       home

@@ -343,7 +343,8 @@ fn lines_of(scenario: Scenario, failover: Bool) -> List<Line> {
     (job, home) = match event.action {
       :submit(job, named) => {
         tried = List.filled_by(tries, step => WorkerId((named + step) % count))
-        (job, tried.first_where(id => not is_down(earlier, id, event.at)) else named)
+        taker = tried.first_where(id => not is_down(earlier, id, event.at)) else named
+        (Job { ..job, failed_over_at: if taker == named { none } else { u32(event.at) } }, taker)
       }
       :change(id, change) => {
         last = lines.last_where(line => line.job.id == id) else panic("the job was submitted")
@@ -380,6 +381,7 @@ test "each line goes at once to its job's own worker, or is held for it" (seed: 
       } else {
         record = simulation.machines[line.home].worker.ledger.records[line.job.id]
         expect record.job.version >= line.job.version
+        expect record.job.failed_over_at == line.job.failed_over_at
       }
     }
 
@@ -446,12 +448,8 @@ fn stays_down(scenario: Scenario, worker: Int, from: Tick, to: Tick) -> Bool {
 test "a job that failed over never goes to a worker that has been down ever since" (seed: u32) {
   var rng = random.new(seed)
   scenario = random_scenario(edit rng, rng.between(2, 5))
-  failed_over = lines_of(scenario, true).filter(line => {
-    scenario.events.any(event => {
-      event.action is :submit(job, named) and job == line.job and named != line.home
-    })
-  })
-
+  failed_over = lines_of(scenario, true)
+    .filter(line => line.job.version == 0 and line.job.failed_over_at is not none)
   settings = Settings { ..random_settings(edit rng), failover: true }
   var simulation = Simulation.new(scenario, settings)
   while simulation.next_tick() is some(tick) {

@@ -131,6 +131,10 @@ spec fn has_given(after: Ledger, before: Ledger, ids: [JobId], peer: WorkerId) -
   }
 }
 
+spec fn has_failed_over_after(ledger: Ledger, id: JobId, tick: Tick) -> Bool {
+  ledger.records.get(id)?.job.failed_over_at is some(submitted) and submitted > tick
+}
+
 spec fn Worker.has_waiting(self) -> Bool {
   any _, record in @ledger.records { record.place is :waiting }
 }
@@ -209,7 +213,8 @@ pub fn Worker.hear(edit self, job: Job, now: Tick) {
 pub fn Worker.receive(edit self, envelope: Envelope, now: Tick) {
   spec peer = envelope.from
 
-  // It deals once against each summary, gives the peer its share, and asks for its own.
+  // It deals once against each summary, gives the peer its share, and asks for its own. But it
+  // keeps any job that failed over after the summary was made.
   claim if envelope.message is :summary(summary) {
     if (old @newest_summaries).get(peer) is some(newest) and summary.made_at <= newest {
       identical(self, old self)
@@ -217,7 +222,8 @@ pub fn Worker.receive(edit self, envelope: Envelope, now: Tick) {
       is_idle = (old @ledger).running is none and not (old self).has_waiting()
       moves = deal((old @ledger).leading(@policy.depth), summary.leading, @policy.depth, is_idle)
       request = Envelope { from: @ledger.worker, to: peer, message: :request(moves.ask_for) }
-      has_given(@ledger, old @ledger, moves.give, peer)
+      share = moves.give.filter(id => not has_failed_over_after(old @ledger, id, summary.made_at))
+      has_given(@ledger, old @ledger, share, peer)
         and (moves.ask_for.is_empty() or @mail.outbox.has(request))
         and (every reply in @mail.outbox {
           reply.message is not :request(_) or reply == request or (old @mail).outbox.has(reply)
@@ -339,7 +345,13 @@ fn Worker.answer(edit self, summary: Summary, peer: WorkerId, now: Tick) {
 
   is_idle = @ledger.running is none and not @ledger.has_waiting()
   moves = deal(@ledger.leading(@policy.depth), summary.leading, @policy.depth, is_idle)
-  @hand_over(moves.give, peer, now)
+
+  // The peer may have been down since before a job failed over, unless its summary is as new.
+  give = moves.give.filter(id => {
+    not (@ledger.records[id].job.failed_over_at is some(at) and summary.made_at < at)
+  })
+
+  @hand_over(give, peer, now)
   if not moves.ask_for.is_empty() { @mail.send(@ledger.worker, peer, :request(moves.ask_for)) }
 }
 

@@ -54,6 +54,15 @@ test "a repeated summary is dealt against once" {
   expect bo.waiting() == [2, 4]
 }
 
+test "a job that failed over after a summary was made takes its turn in the deal, but stays" {
+  (failed_over_at, left) = each((4, [2, 4]), (5, [2, 4]), (6, [2, 3, 4]))
+  var ann = worker_with(0, [0, 9]), bo = worker_with(1, [1, 2, 4, 5])
+  ann.run_timers(5)
+  bo.submit(Job { ..job(3), failed_over_at: u32(failed_over_at) }, 6)
+  for envelope in ann.take_outbox() { bo.receive(envelope, 7) }
+  expect bo.waiting() == left
+}
+
 test "a summary goes out once in each period, while a job waits and there's a peer" {
   var ann = worker_with(0, [0, 1])
   for now in 0..=20 { ann.run_timers(now) }
