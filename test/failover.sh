@@ -1,6 +1,6 @@
 #!/bin/sh
 # Plays large scenarios with --failover through the built program, $PROGRAM. Each takes about a
-# second. The first would take minutes if a line looked at every worker that's down.
+# second. The first two would take minutes if a line looked at every worker.
 set -eu
 
 play() {
@@ -25,6 +25,18 @@ for way in exchange apart; do
   expect_row "all $way 500000 0.00 0 0"
   expect_row "$way 500000 500000 0.00 0 0"
 done
+
+# Of the most workers, only the first is down, for the longest time. Its jobs' changes cost no
+# messages, and the last of them still puts its job first.
+awk 'BEGIN {
+  print "workers 65535\n0 submit last to 1 priority 0 work 1\n3 change last priority 9"
+  for (job = 0; job < 500000; job++) print 0, "submit", job, "to 1 priority 1 work 1"
+  for (job = 0; job < 500000; job++) print 2, "change", job, "priority 2"
+  print "0 crash 1 for 4294967295"
+}' > scenario
+play run --no-exchange
+expect_row ' 1 last 9 1 0 4294967295 4294967296 0'
+expect_row 'messages 0 sent, 0 repeated, 0 lost'
 
 # A whole queue is canceled while its worker is down, and none of it runs, on any network.
 awk 'BEGIN {
