@@ -59,6 +59,24 @@ It takes `run`'s options, except `--summary` and `--no-exchange`, and has the sa
 
 It takes no longer than about three runs: on a million jobs, 26 seconds where `run` took 19, and about as much memory.
 
+## An exchange can strand an urgent job
+
+A worker gives a job up before it sends it, and never takes it back. So if the receiver crashes or is isolated before the job arrives, nobody can start the job until that's over, however urgent it is. That's the price of one owner for each job, with or without `--failover`. Here `alarm` waits 1,003 ticks, though worker 1 is free from tick 10:
+
+    $ cat stranded.txt
+    workers 2
+    0 submit report to 1 priority 3 work 10
+    1 submit alarm to 1 priority 99 work 4
+    3 crash 2 for 1000
+    $ tmp/urgent compare stranded.txt --loss 0 --repeat 0 --max-delay 1
+    priority  queues    jobs    mean   p95  worst  worst job
+    all       shared       2    3.50     7      7  alarm
+    all       exchange     2  501.50  1003   1003  alarm
+    all       apart        2    4.50     9      9  alarm
+    ...
+
+`run` reports 0 more urgent for this, since it counts only at starts, and nothing starts while `alarm` waits. Use `compare` to see such a wait.
+
 ## Trying the next worker when one is down
 
 A submission, a change or a cancel whose worker is down waits for its restart. With `--failover`, which `run` and `compare` both take, it goes at once to the next worker that's up, counting upward and going round to worker 1. It waits only if every worker is down. Here `alarm` starts at tick 6, and without the option it would wait until 105:

@@ -750,6 +750,39 @@ test "a job that failed over isn't dealt back by a third worker either" with sce
   })
 }
 
+test "an exchange can strand an urgent job, and only compare shows the wait" with scenarios {
+  input = """
+    workers 2
+    0 submit report to 1 priority 3 work 10
+    1 submit alarm to 1 priority 99 work 4
+    3 crash 2 for 1000
+    """
+  option = each("", "--failover")
+  with_tool(() => {
+    expect run_command("run - {option} {reliable}", input: input) == printed("""
+      order  job     priority  worker  moves  start   end  more urgent  note
+          1  report         3       1      0      0    10            0
+          2  alarm         99       2      1   1004  1008            0
+
+      jobs         2 finished by tick 1008, 0 canceled, 0 canceled too late
+      starts       2 in all, 2 in order, 0 interrupted
+      more urgent  0 in all, mean 0.00, worst 0
+      messages     504 sent, 0 repeated, 500 lost
+      """)
+    expect run_command("compare - {option} {reliable}", input: input) == printed("""
+      priority  queues    jobs    mean   p95  worst  worst job
+      all       shared       2    3.50     7      7  alarm
+      all       exchange     2  501.50  1003   1003  alarm
+      all       apart        2    4.50     9      9  alarm
+
+      queues    finished  by tick  more urgent  idle  messages
+      shared           2       14         0.00     0         0
+      exchange         2     1008         0.00   997       504
+      apart            2       14         0.00     2         0
+      """)
+  })
+}
+
 test "both commands' help describes --failover" with scenarios {
   with_tool(() => {
     help = run_command("{each("run", "compare")} --help").stdout
