@@ -79,7 +79,7 @@ A worker gives a job up before it sends it, and never takes it back. So if the r
 
 ## Trying the next worker when one is down
 
-A submission, a change or a cancel whose worker is down waits for its restart. With `--failover`, which `run` and `compare` both take, it goes at once to the next worker that's up, counting upward and going round to worker 1. It waits only if every worker is down. Here `alarm` starts at tick 6, and without the option it would wait until 105:
+A submission, a change or a cancel whose worker is down waits for its restart. With `--failover`, which `run` and `compare` both take, a submission goes at once to the next worker that's up, counting upward and going round to worker 1. It's held for the restart only if every worker is down. Here `alarm` starts at tick 6, and without the option it would wait until 105:
 
     $ cat outage.txt
     workers 2
@@ -93,9 +93,15 @@ A submission, a change or a cancel whose worker is down waits for its restart. W
         2  report         3       1      0    105  125            0
     ...
 
-The jobs already in a down worker's queue, like `report`, still wait for it. In `compare`, the option applies to `exchange` and `apart`, and leaves `shared` as it is.
+A job that has failed over never goes to a worker that has been down ever since its submission. In `compare`, the option applies to `exchange` and `apart`, and leaves `shared` as it is.
 
-If the next worker is given a change or a cancel of a job that it has never had, it relays that over the network to the job's own worker, and retries all through the outage. That costs messages, even with `--no-exchange`, and it can arrive just after the restart, too late for the first job to start there. NOTES.md has the exact rules.
+A change or a cancel is still held for its own worker, which hears it before it starts anything. It also goes at once to the worker that has the job, if that's up, or else to the next one that's up. NOTES.md has the exact rules.
+
+The option doesn't end every wait:
+- The jobs already in a down worker's queue, like `report`, still wait for it.
+- A job that has failed over can still be stranded like any other, by a later crash or by an exchange with a worker that's isolated.
+- A change or a cancel can still come too late if its job is traveling, or is at another worker that's down. And while its own worker is up, it chases the job over the network as usual.
+- If the worker that takes a change has passed the job on, it sends the change after it. While that receiver is down, the retries cost messages and time.
 
 ## Scenarios
 
@@ -112,7 +118,7 @@ Each event begins with its tick, and they may be written in any order. A higher 
 
 A worker with jobs waiting sends a summary of its leading ones to a random peer. The peer merges that with its own, deals the most urgent ones alternately, hands over its part and requests the rest (src/worker.stet, src/dealing.stet).
 
-To hand a job over, a worker gives it up on disk, and then sends a numbered handoff until a receipt comes. A change or a cancel follows the job's trail in the same way, and a worker that isn't on the trail relays one to where the trail begins (src/ledger.stet).
+To hand a job over, a worker gives it up on disk, and then sends a numbered handoff until a receipt comes. A change or a cancel follows the job's trail in the same way, and a worker that has never had the job only remembers one, in case the job arrives (src/ledger.stet).
 
 `compare` measures each way afterward, by going over the scenario and its runs again (src/replay.stet).
 
@@ -124,15 +130,17 @@ The proofs don't rule out a panic. Nor do they say when a message gets through, 
 - At most one worker holds a job, and a job that has finished stays finished, so none finishes twice.
 - Once a worker has taken a job's submission, the job is never lost: a worker holds it, or one is still sending it. It ends only by running, or by its submitter's cancel.
 - A worker never makes up a change or a cancel, and never replaces a newer one with an older one.
-- Once a job's newest change or cancel has reached any worker, and all of the job's handoffs and relays are confirmed, the worker that holds the job has it too.
+- Once a job's newest change or cancel has reached its own worker, or any that has had the job, and all of the job's handoffs are confirmed, the worker that holds the job has it too.
+- A worker that has never had a job sends no change or cancel of it.
+- With exchanges off, no worker sends any message.
 
-Those proofs are about the same workers that the simulation drives, and cover every write to a worker's disk. They assume that each write is atomic and survives a crash, and that every message came from one of these workers. They also assume that each job is submitted to just one worker, and that a worker which relays a change is told which one that was.
+Those proofs are about the same workers that the simulation drives, and cover every write to a worker's disk. They assume that each write is atomic and survives a crash, and that every message came from one of these workers. They also assume that each job is submitted to just one worker, and that a change which fails over goes to some other one.
 
 **Each worker** (src/worker.stet, src/ledger.stet, src/dealing.stet):
 - Asked to start a job while it's free, it starts the most urgent one in its queue, by the priorities that it has heard, and never one that it knows is canceled. A restart queues the interrupted job again, unless it's known to be canceled.
 - Its summary lists its `--depth` most urgent waiting jobs in order, or all of them if fewer wait.
 - With exchanges on and jobs waiting, it sends a summary to another worker whenever one is due. The first is due at once, as is the first after a restart, and each other a `--period` after the last. That the peer is chosen at random is only tested.
-- Given a peer's summary, it deals the `--depth` most urgent jobs of the two workers alternately, and no others. It hands over the peer's share and requests its own. It ignores a summary if it remembers answering that one, or a later one from that peer.
+- Given a peer's summary, it deals the `--depth` most urgent jobs of the two workers alternately, and no others. It hands over the peer's share, except for any job that's marked as having failed over after the summary was made, and requests its own. It ignores a summary if it remembers answering that one, or a later one from that peer.
 - It answers a request by handing over the requested jobs that still wait.
 - It sends each handoff at once. Until a receipt comes, it keeps a timer set for a retry, and sends the handoff again at each retry and restart.
 - It answers every handoff with a receipt, and a receipt ends the retries of the handoff that it's for.
@@ -140,10 +148,11 @@ Those proofs are about the same workers that the simulation drives, and cover ev
 Here, to send a message is to put it in the worker's outbox. Carrying it from there, and how long a retry waits, are only tested.
 
 **Failover** (src/simulation.stet, src/failover.stet):
-- With `--failover`, the worker chosen for a submission, a change or a cancel is the first that's up, counting from the one that it was meant for and going round. Without the option, or if all are down, it's the one that it was meant for.
-- With `--failover`, a new job is held for a restart only if every worker is down. What's proved is that a worker that's up records the job at once. That it queues the job, and doesn't pass it back to the one that's down, is only tested.
+- With `--failover`, the worker chosen for a submission is the first that's up, counting from the one that it was meant for and going round. Without the option, or if all are down, it's the one that it was meant for.
+- With `--failover`, a new job is held for a restart only if every worker is down. What's proved is that a worker that's up records the job at once. That it queues the job is only tested.
+- With or without the option, a worker that's up has heard the newest change or cancel on record of every job that was submitted to it, and so has one that has just restarted. For one that's down, it's held. That each of the scenario's lines is put on record is only tested.
 
-It's also only tested that workers are down just when the scenario says, that each submission, change and cancel is given to the chosen worker, and that none is given again at a restart.
+These are only tested, on random scenarios: that workers are down just when the scenario says, that no submission is given again at a restart, that a change which fails over is heard by the worker that has its job or else by the next, and that a job which failed over is marked with its tick and never goes to a worker that has been down ever since.
 
 **The more urgent count** (src/observer.stet) is exact for the submissions, changes, cancels, starts, finishes and interruptions on record. That each of those is recorded, and that the count is taken for the right job at the right moment, are only tested, against a count made from the scenario and the list of runs.
 
@@ -164,6 +173,6 @@ The compiler also checks that reading a scenario, playing it and wording the rep
 
 ## What's only tested or checked
 
-The simulation that drives the workers is only tested: that it passes on their submissions and messages and makes none up, wakes them on time and records their starts, and that every run ends. Ownership, each start, outboxes and timers are tested at every tick of random scenarios. Tests also cover the time between retries, the network, the options, reading and generating scenarios, the reports and their means, that an event takes no longer after many jobs (test/growth.sh), `compare` on a million jobs and at its limits (test/compare.sh), and `--failover` with the most workers and many relays (test/failover.sh).
+The simulation that drives the workers is only tested: that it passes on their submissions and messages and makes none up, wakes them on time and records their starts, and that every run ends. Ownership, each start, outboxes and timers are tested at every tick of random scenarios. Tests also cover the time between retries, the network, the options, reading and generating scenarios, the reports and their means, that an event takes no longer after many jobs (test/growth.sh), `compare` on a million jobs and at its limits (test/compare.sh), and `--failover` with the most workers and many changes in an outage (test/failover.sh).
 
 Every run, in all three ways, checks that no job starts while it's running or after it has finished, and that each job ends up finished or canceled. It also checks that a worker never sets a retry for earlier than one that's waiting. The proof about its timer relies on that last check.
