@@ -1,7 +1,7 @@
 # Notes
 
 ## Open questions about the spec
-None.
+- With `--failover`, should the next worker send a change along the trail to the job's own worker, which is down and has it held already? For now it does, as the ticket says. So if a job has gone from worker 1 to 2 and back, one cancel in worker 1's outage is retried until that ends: 500,000 messages in a million ticks at `--max-delay 1`.
 
 ## Rules that must always hold
 1. Two workers are never entitled to start the same job at once, even during an exchange or a restart, and no job finishes twice.
