@@ -28,7 +28,7 @@ To see what the exchanges are worth on 1,000 random jobs, compare these. The mea
 
 `run --help` lists the options for the network and the exchanges, and `generate --help` those for the workload. The exit code is 1 for a bad scenario, 2 for a bad option or an unreadable file, 3 if output was lost, and 141 if its reader went away.
 
-A run's time goes by its events and messages: a million jobs took 31 million messages, in 13 seconds and 700 MB. Summaries and retries go on all through a long job or outage, so if yours last for millions of ticks, raise `--period` and `--max-delay` to match.
+A run's time goes by its events and messages: a million jobs took 31 million messages, in 13 seconds and 700 MB. Summaries and retries go on all through a long job or outage, so if yours last for millions of ticks, raise `--period` and `--max-delay` to match. One of 4294967295 ticks can take a billion messages and over a minute, and with as long a delay, more memory than most machines have.
 
 ## Comparing with one shared queue
 
