@@ -789,3 +789,213 @@ test "both commands' help describes --failover" with scenarios {
     expect help.lines().any(line => line.contains("--failover") and line.contains("next worker"))
   })
 }
+
+test "a scenario may have comments, blank lines and lines out of order" with scenarios {
+  input = """
+    # Lines may come in any order.
+    workers 2
+    5 cancel a  # It's running by now.
+    5 change b priority 1
+    5 cancel b
+
+    0 submit a to 1 priority 9 work 50
+    0 submit b to 1 priority 5 work 10
+    30 crash 1 for 5
+    """
+  with_tool(() => {
+    expect run_command("run - --loss 0 --repeat 0 --min-delay 2 --max-delay 2", input: input)
+      == printed("""
+        order  job  priority  worker  moves  start  end  more urgent  note
+            1  b           1       2      1      6   16            0  started as priority 5, started before its cancel arrived
+            -  a           9       1      0      0   30            0  canceled while running, interrupted by a crash
+            -  a                                                      canceled
+
+        jobs         1 finished by tick 16, 1 canceled, 1 canceled too late
+        starts       2 in all, 2 in order, 1 interrupted
+        more urgent  0 in all, mean 0.00, worst 0
+        messages     8 sent, 0 repeated, 0 lost
+        """)
+  })
+}
+
+test "a generated scenario, and its reports, go by every option" with scenarios {
+  input = """
+    workers 3
+    14 submit job1 to 1 priority 84 work 40
+    1 submit job2 to 1 priority 41 work 7
+    19 submit job3 to 2 priority 57 work 11
+    19 cancel job3
+    3 submit job4 to 3 priority 29 work 30
+    3 change job4 priority 60
+    11 cancel job4
+    1 submit job5 to 1 priority 83 work 40
+    7 submit job6 to 3 priority 99 work 36
+    14 change job6 priority 18
+    1 submit job7 to 3 priority 78 work 28
+    5 submit job8 to 2 priority 83 work 5
+    19 submit job9 to 1 priority 59 work 38
+    20 submit job10 to 1 priority 40 work 28
+    20 change job10 priority 27
+    11 submit job11 to 3 priority 61 work 13
+    11 change job11 priority 5
+    11 submit job12 to 2 priority 51 work 4
+    12 change job12 priority 81
+    12 cancel job12
+    12 crash 2 for 94
+    1 crash 3 for 77
+    """
+  workload = "--workers 3 --jobs 12 --span 20 --skew 60 --changes 40 --cancels 20 --crashes 2"
+  options = "--depth 3 --period 2 --loss 25 --repeat 15 --min-delay 2 --max-delay 4 --seed 11"
+  with_tool(() => {
+    expect run_command("generate {workload} --seed 7") == printed(input)
+    expect run_command("run - --summary {options}", input: input) == printed("""
+      jobs         9 finished by tick 155, 3 canceled, 0 canceled too late
+      starts       10 in all, 7 in order, 1 interrupted
+      more urgent  5 in all, mean 0.50, worst 2
+      messages     108 sent, 10 repeated, 72 lost
+      """)
+    expect run_command("compare - --handout 9 {options}", input: input) == printed("""
+      priority  queues    jobs   mean  p95  worst  worst job
+      all       shared      11  64.55  123    123  job11
+      all       exchange    11  54.09  112    112  job6
+      all       apart       11  57.09  131    131  job11
+
+      queues    finished  by tick  more urgent  idle  messages
+      shared           9      160         0.00    39         0
+      exchange         9      155         0.50    21       108
+      apart            9      155         0.40    41         0
+      """)
+  })
+}
+
+test "a mean that's an exact half may round up or down" with scenarios {
+  // In each band just one job waits, so the means are 1/8 and 41/40.
+  var input = "workers 1\n0 submit h1 to 1 priority 9 work 1\n0 submit h2 to 1 priority 9 work 1\n"
+  for job in 3..=8 { input.add("{job} submit h{job} to 1 priority 9 work 1\n") }
+  input.add("10 submit l1 to 1 priority 1 work 41\n10 submit l2 to 1 priority 1 work 1\n")
+  for job in 3..=40 {
+    input.add("{50 + job} submit l{job} to 1 priority 1 work 1\n")
+  }
+
+  with_tool(() => {
+    expect run_command("compare - --bands 5", input: input) == printed("""
+      priority  queues    jobs  mean  p95  worst  worst job
+      >=5       shared       8  0.13    1      1  h2
+      >=5       exchange     8  0.13    1      1  h2
+      >=5       apart        8  0.13    1      1  h2
+      <5        shared      40  1.02    0     41  l2
+      <5        exchange    40  1.02    0     41  l2
+      <5        apart       40  1.02    0     41  l2
+      all       shared      48  0.88    0     41  l2
+      all       exchange    48  0.88    0     41  l2
+      all       apart       48  0.88    0     41  l2
+
+      queues    finished  by tick  more urgent  idle  messages
+      shared          48       91         0.00     0         0
+      exchange        48       91         0.00     0         0
+      apart           48       91         0.00     0         0
+      """)
+  })
+}
+
+test "a cancel follows the trail to its own worker while that's down, and is retried"
+    with scenarios {
+  input = """
+    workers 2
+    0 submit a to 1 priority 9 work 50
+    0 submit x to 2 priority 9 work 50
+    0 submit b to 1 priority 8 work 5
+    0 submit c to 1 priority 7 work 5
+    6 submit y to 2 priority 9 work 5
+    12 cancel b
+    20 crash 1 for 100
+    21 cancel c
+    """
+  with_tool(() => {
+    expect run_command("run - --failover {reliable}", input: input) == printed("""
+      order  job  priority  worker  moves  start  end  more urgent  note
+          -  a           9       1      0      0   20            0  interrupted by a crash
+          1  x           9       2      0      0   50            0
+          2  y           9       2      0     50   55            0
+          3  a           9       1      0    120  170            0
+          -  b                                                      canceled
+          -  c                                                      canceled
+
+      jobs         3 finished by tick 170, 2 canceled, 0 canceled too late
+      starts       4 in all, 4 in order, 1 interrupted
+      more urgent  0 in all, mean 0.00, worst 0
+      messages     71 sent, 0 repeated, 55 lost
+      """)
+  })
+}
+
+test "a priority change after a cancel doesn't fail over" with scenarios {
+  input = """
+    workers 2
+    0 submit a to 1 priority 9 work 50
+    0 submit b to 1 priority 5 work 10
+    8 crash 1 for 90
+    8 crash 2 for 4
+    9 cancel b
+    12 change b priority 1
+    """
+  slow = "--loss 0 --repeat 0 --min-delay 2 --max-delay 2"
+  with_tool(() => {
+    expect run_command("run - --failover {slow}", input: input) == printed("""
+      order  job  priority  worker  moves  start  end  more urgent  note
+          -  a           9       1      0      0    8            0  interrupted by a crash
+          -  b           5       2      1      6    8            0  interrupted by a crash
+          1  b           5       2      1     12   22            1  started before its cancel arrived
+          2  a           9       1      0     98  148            0
+
+      jobs         2 finished by tick 148, 0 canceled, 1 canceled too late
+      starts       4 in all, 3 in order, 2 interrupted
+      more urgent  1 in all, mean 0.25, worst 1
+      messages     8 sent, 0 repeated, 1 lost
+      """)
+  })
+}
+
+test "compare refuses a cancel that comes before its job" with scenarios {
+  with_tool(() => {
+    expect run_command(
+      "compare -",
+      input: "workers 2\n\n5 submit a to 1 priority 1 work 1\n4 cancel a",
+    ) == refused(1, "line 4: no job of that name has been submitted by then")
+  })
+}
+
+test "the help lists each option in its place, with its default" with scenarios {
+  with_tool(() => {
+    expect run_command("run --help") == printed("""
+      usage: urgent run [options] SCENARIO
+      play a scenario file, or - for standard input
+        --summary          print only the totals
+        --depth JOBS       how many jobs a summary lists and a deal shares out (at least 1) (8 by default)
+        --period TICKS     ticks between one worker's summaries (at least 1) (5 by default)
+        --no-exchange      keep the queues apart, for comparison
+        --failover         if a job's own worker is down, try its holder or the next worker
+        --loss PERCENT     chance that a message is lost (0 to 100) (10 by default)
+        --repeat PERCENT   chance that a message is repeated (0 to 100) (5 by default)
+        --min-delay TICKS  fewest ticks that a message takes (at least 1) (1 by default)
+        --max-delay TICKS  most ticks that a message takes (at least 1) (3 by default)
+        --seed N           chooses the faults and the peers (1 by default)
+        -h, --help
+      """)
+    expect run_command("compare --help") == printed("""
+      usage: urgent compare [options] SCENARIO
+      compare its waits with one shared queue's
+        --bands PRIORITIES  divide the waits at these priorities, as in 50,90
+        --handout TICKS     fewest ticks between the shared queue's starts (0 by default)
+        --depth JOBS        how many jobs a summary lists and a deal shares out (at least 1) (8 by default)
+        --period TICKS      ticks between one worker's summaries (at least 1) (5 by default)
+        --failover          if a job's own worker is down, try its holder or the next worker
+        --loss PERCENT      chance that a message is lost (0 to 100) (10 by default)
+        --repeat PERCENT    chance that a message is repeated (0 to 100) (5 by default)
+        --min-delay TICKS   fewest ticks that a message takes (at least 1) (1 by default)
+        --max-delay TICKS   most ticks that a message takes (at least 1) (3 by default)
+        --seed N            chooses the faults and the peers (1 by default)
+        -h, --help
+      """)
+  })
+}
