@@ -1,10 +1,11 @@
 // Plays a scenario three ways, and keeps the figures by which they're compared.
 import ./bands { Bands }
 import ./jobs { JobId, Tick }
+import ./outcome { Outcome }
 import ./replay
 import ./scenario { Scenario }
 import ./shared_queue
-import ./simulation { Outcome, Settings }
+import ./simulation { Settings }
 import ./tally { Totals }
 
 pub type Way = shared | exchange | apart

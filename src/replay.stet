@@ -3,9 +3,9 @@
 import ./bands { Bands }
 import ./jobs { Tick, soonest }
 import ./observer { Seen, Stage }
+import ./outcome { Run, Start }
 import ./roster { Roster }
 import ./scenario { Action, Scenario }
-import ./simulation { Run, Start }
 import ./tally { Tally, Waits }
 
 // `idle` adds up the ready workers over every tick in which a job is left waiting.

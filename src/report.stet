@@ -3,7 +3,7 @@ import unicode
 import ./bands { Bands }
 import ./comparison { Figures, Spread, Way }
 import ./jobs { Tick }
-import ./simulation { Outcome, Run }
+import ./outcome { Outcome, Run }
 
 // Lists the runs in the order that they ended, and then the canceled jobs. Only a finished run has
 // a place in the completion order.

@@ -1,6 +1,6 @@
 import ./jobs { Job, JobId }
 import ./network { Traffic }
-import ./simulation { Start }
+import ./outcome { Start }
 
 // Returns a run of ten ticks with nothing to note, of a job that had moved as often as its id.
 fn plain_run(id: JobId, at: Size, more_urgent: Size) -> Run {

@@ -4,9 +4,9 @@ import sorted
 import ./jobs { Job, Tick, WorkerId, soonest }
 import ./network { Traffic }
 import ./observer { Observer, Seen }
+import ./outcome { Ending, Outcome, Run, Start }
 import ./roster { Roster }
 import ./scenario { Action, Scenario }
-import ./simulation { Ending, Outcome, Run, Start }
 
 data Finish { at: Tick, worker: WorkerId }
 
