@@ -1,8 +1,6 @@
 // Where a submitter turns when its worker is down.
-import sorted
 import ./jobs { WorkerId }
-
-pub type Workers = sorted.SortedMap<WorkerId, ()>
+import ./machines { Workers }
 
 // Returns the first worker that's up, counting upward from `home` and going round after the last.
 pub fn first_up(up: Workers, home: WorkerId) -> WorkerId? {

@@ -1,3 +1,5 @@
+import sorted
+
 test "the next worker is the nearest one above that's up, or else the lowest" {
   var up = sorted.SortedMap.new<WorkerId, ()>()
   expect first_up(up, 0) is none

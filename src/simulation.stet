@@ -2,13 +2,14 @@
 import random
 import sorted
 import ./dealing { Depth }
-import ./failover { Workers, first_up }
+import ./failover { first_up }
 import ./jobs { Change, Job, JobId, Tick, Ticks, WorkerId }
+import ./machines { Machines }
 import ./network { Conditions, Network }
 import ./observer { Observer }
 import ./outcome { Ending, Outcome, Run, Start }
 import ./scenario { Action, Scenario }
-import ./worker { Policy, Worker }
+import ./worker { Policy }
 
 pub data Settings {
   conditions: Conditions,
@@ -18,19 +19,13 @@ pub data Settings {
   failover: Bool = false,
 }
 
-data Machine { worker: Worker, outage: Outage? = none }
-
-// `held` is what has been submitted to the worker while it's down.
-data Outage { until: Tick, held: List<Job> = [] }
-
 // A job's home is the worker that it was submitted to. A submitter needs no network to reach one.
 data Submitter { job: Job, home: WorkerId }
 
 type Simulation {
   scenario: read Scenario,
   network: Network,
-  machines: List<Machine>,
-  up: Workers,
+  machines: Machines,
   failover: Bool,
   observer: Observer,
   now: Tick = 0,
@@ -42,20 +37,10 @@ type Simulation {
   // When each machine has to be looked at. An alarm that's no longer needed does no harm.
   alarms: sorted.SortedSet<(Tick, WorkerId)> = sorted.SortedSet.new(),
 }
-  // `up` lists exactly the workers that have no outage.
-  claim @up.is_valid()
-  claim every entry in @up.entries() { entry.key < @machines.size }
-  claim every id, machine in @machines { @up.has(id) == (machine.outage is none) }
-
   // A job's home has heard its newest version, or else is down and will hear it as it restarts.
   claim every submitter in @submitters {
-    @machines.get(submitter.home) is some(home) and home.is_told(submitter.job)
+    @machines.all.get(submitter.home) is some(home) and home.is_told(submitter.job)
   }
-
-spec fn Machine.is_told(self, job: Job) -> Bool {
-  (@worker.ledger.records.get(job.id) is some(record) and record.job.version >= job.version)
-    or (@outage is some(outage) and outage.held.has(job))
-}
 
 // With no clock or other port to read, the same arguments always give the same outcome.
 pub fn play(scenario: Scenario, settings: Settings) -> Outcome uses nothing {
@@ -74,28 +59,8 @@ fn Simulation.new(scenario: Scenario, settings: Settings) -> Simulation {
 
   var rng = random.new(settings.seed)
   network = Network.new(settings.conditions, random.new(rng.next()))
-  machines = List.filled_by(scenario.worker_count, id => {
-    Machine { worker: Worker.new(id, policy, random.new(rng.next())) }
-  })
-
-  var up = sorted.SortedMap.new<WorkerId, ()>()
-  prove every machine in machines { machine.outage is none }
-  for id in 0..machines.size {
-    invariant up.is_valid()
-    invariant every entry in up.entries() { entry.key < id }
-    invariant every other in 0..id { up.has(other) }
-
-    _ = up.put(id, ())
-  }
-
-  Simulation {
-    scenario,
-    network,
-    machines,
-    up,
-    failover: settings.failover,
-    observer: Observer.new(),
-  }
+  machines = Machines.new(policy, edit rng)
+  Simulation { scenario, network, machines, failover: settings.failover, observer: Observer.new() }
 }
 
 // Returns none once nothing is left to happen.
@@ -120,43 +85,25 @@ fn Simulation.play_tick(edit self, now: Tick) {
 
   while @network.deliver(now) is some(envelope) {
     awake.push(envelope.to)
-    @worker(envelope.to).receive(envelope, now)
+    @machines.worker(envelope.to).receive(envelope, now)
   }
 
-  awake.retain(id => @machines[id].outage is none)
+  awake.retain(id => @machines.is_up(id))
   awake.sort()
   awake.dedup()
   @start_jobs(awake)
   for id in awake { @send_and_set_alarm(id) }
 }
 
-fn Simulation.worker(self, id: WorkerId) -> edit Worker {
-  if @machines[id].outage is not none { panic("a machine that's down does and hears nothing") }
-  @machines[id].worker
-}
-
 // Ends the machine's job or its outage, if that's due.
 fn Simulation.wake(edit self, id: WorkerId) {
   if @running.get(id) is some(start) and start.at + start.job.work == @now {
     @observer.finish(start.job.id)
-    @worker(id).finish()
+    @machines.worker(id).finish()
     @end_run(id, :finished)
   }
 
-  edit machine = @machines[id]
-  if machine.outage?.until == @now and machine.outage.take() is some(outage) {
-    _ = @up.put(id, ())
-    machine.worker.restart(@now)
-    for at, job in outage.held {
-      invariant every _, known in (old @machines)[id].worker.ledger.records {
-        machine.is_told(known.job)
-      }
-
-      invariant every heard in outage.held[..at] { machine.is_told(heard) }
-
-      machine.worker.submit(job, @now)
-    }
-  }
+  @machines.restart_if_due(id, @now)
 }
 
 // Returns the worker that the action happens to.
@@ -165,11 +112,11 @@ fn Simulation.apply(edit self, action: Action) -> WorkerId {
   claim if action is :submit(job, _)
       and job.id == (old @submitters).size
       and @failover
-      and any machine in old @machines { machine.outage is none } {
-    @machines[result].outage is none
-      and @machines[result].worker.ledger.records.has(job.id)
+      and any machine in old @machines.all { machine.outage is none } {
+    @machines.all[result].outage is none
+      and @machines.all[result].worker.ledger.records.has(job.id)
       and @submitters[job.id].home == result
-      and every id, machine in @machines { machine.outage == (old @machines)[id].outage }
+      and every id, machine in @machines.all { machine.outage == (old @machines).all[id].outage }
   }
 
   match action {
@@ -194,17 +141,17 @@ fn Simulation.apply(edit self, action: Action) -> WorkerId {
 
 // Returns `home`, unless a line that's meant for it fails over to the next worker that's up.
 fn Simulation.taker_for(self, home: WorkerId) -> WorkerId {
-  spec count = @machines.size
-  claim if @failover and any machine in @machines { machine.outage is none } {
-    result < count and @machines[result].outage is none and every id, machine in @machines {
+  spec count = @machines.all.size
+  claim if @failover and any machine in @machines.all { machine.outage is none } {
+    result < count and @machines.all[result].outage is none and every id, machine in @machines.all {
       if machine.outage is none { steps(home, result, count) <= steps(home, id, count) }
     }
   } else {
     result == home
   }
 
-  if not @failover or @machines[home].outage is none { return home }
-  first_up(@up, home) else home
+  if not @failover or @machines.is_up(home) { return home }
+  first_up(@machines.up, home) else home
 }
 
 // How far it is from one worker to another, counting upward and going round.
@@ -222,9 +169,9 @@ fn Simulation.change(edit self, id: JobId, change: Change) -> WorkerId {
   @submit(job, home)
   @submitters[id].job = job
 
-  if not @failover or @machines[home].outage is none { return home }
+  if not @failover or @machines.is_up(home) { return home }
   taker = @holder_of(id) else @taker_for(home)
-  if taker != home { @worker(taker).hear(job, @now) }
+  if taker != home { @machines.worker(taker).hear(job, @now) }
   taker
 }
 
@@ -232,14 +179,14 @@ fn Simulation.change(edit self, id: JobId, change: Change) -> WorkerId {
 fn Simulation.holder_of(self, id: JobId) -> WorkerId? {
   var stop = @submitters[id].home, moves = 0
   loop {
-    record = try @machines[stop].worker.ledger.records.get(id)
+    record = try @machines.all[stop].worker.ledger.records.get(id)
     if record.moves < moves { return none }  // The job is still on its way to this stop.
     match record.place {
       :sending(to) | :sent(to) => {
         stop = to
         moves = record.moves + 1
       }
-      :waiting | :running => return if @machines[stop].outage is none { stop } else { none }
+      :waiting | :running => return if @machines.is_up(stop) { stop } else { none }
       :remembered | :finished | :dropped => return none
     }
   }
@@ -248,11 +195,7 @@ fn Simulation.holder_of(self, id: JobId) -> WorkerId? {
 // Gives a new job or a new version to its home, now or when that restarts.
 fn Simulation.submit(edit self, job: Job, home: WorkerId) {
   @observer.submit(job)
-  if edit @machines[home].outage is some(outage) {
-    outage.held.push(job)
-  } else {
-    @worker(home).submit(job, @now)
-  }
+  @machines.tell(home, job, @now)
 }
 
 fn Simulation.crash(edit self, id: WorkerId, until: Tick) {
@@ -263,12 +206,7 @@ fn Simulation.crash(edit self, id: WorkerId, until: Tick) {
 
   @network.isolate(id, until)
   _ = @alarms.add((until, id))
-  if edit @machines[id].outage is some(outage) {
-    outage.until = max(outage.until, until)
-  } else {
-    @machines[id].outage = Outage { until }
-    _ = @up.remove(id)
-  }
+  @machines.crash(id, until)
 }
 
 fn Simulation.end_run(edit self, id: WorkerId, ending: Ending) {
@@ -281,7 +219,7 @@ fn Simulation.end_run(edit self, id: WorkerId, ending: Ending) {
 fn Simulation.start_jobs(edit self, awake: [WorkerId]) {
   var started = List<(WorkerId, Job)>()
   for id in awake {
-    if @worker(id).start() is some(known) {
+    if @machines.worker(id).start() is some(known) {
       @observer.start(known.id)
       started.push((id, known))
     }
@@ -289,7 +227,7 @@ fn Simulation.start_jobs(edit self, awake: [WorkerId]) {
 
   for (id, known) in started {
     job = @submitters[known.id].job
-    moves = @worker(id).ledger.records[job.id].moves
+    moves = @machines.worker(id).ledger.records[job.id].moves
     more_urgent = @observer.count_waiting_above(job.priority)
     @running[id] = Start { at: @now, worker: id, job, known, moves, more_urgent }
     _ = @alarms.add((@now + job.work, id))
@@ -297,9 +235,9 @@ fn Simulation.start_jobs(edit self, awake: [WorkerId]) {
 }
 
 fn Simulation.send_and_set_alarm(edit self, id: WorkerId) {
-  @worker(id).run_timers(@now)
-  for envelope in take @worker(id).take_outbox() { @network.send(envelope, @now) }
-  if @worker(id).next_timer() is some(due) { _ = @alarms.add((due, id)) }
+  @machines.worker(id).run_timers(@now)
+  for envelope in take @machines.worker(id).take_outbox() { @network.send(envelope, @now) }
+  if @machines.worker(id).next_timer() is some(due) { _ = @alarms.add((due, id)) }
 }
 
 fn Simulation.outcome(self) -> Outcome {

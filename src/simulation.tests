@@ -235,12 +235,12 @@ test "when every message is lost, a cancel still reaches its worker, and the run
 // Counts the workers that hold the job, the handoffs that would give it to one, and its submitter
 // if it has yet to get through. A job should have just one of these.
 fn Simulation.count_entitled(self, id: JobId) -> Int {
-  var count = if @machines[@submitters[id].home].worker.ledger.records.has(id) { 0 } else { 1 }
-  for machine in @machines {
+  var count = if @machines.all[@submitters[id].home].worker.ledger.records.has(id) { 0 } else { 1 }
+  for machine in @machines.all {
     record = machine.worker.ledger.records.get(id) else continue
     match record.place {
       :waiting | :running | :finished | :dropped => count += 1
-      :sending(to) => if (@machines[to].worker.ledger.records.get(id)?.moves else 0)
+      :sending(to) => if (@machines.all[to].worker.ledger.records.get(id)?.moves else 0)
           <= record.moves {
         count += 1
       }
@@ -253,8 +253,8 @@ fn Simulation.count_entitled(self, id: JobId) -> Int {
 
 // A worker that's up is idle only if nothing waits there, and has just started its best job if any.
 fn Simulation.expect_best_started(self, id: WorkerId) {
-  if @machines[id].outage is not none { return }
-  for _, record in @machines[id].worker.ledger.records {
+  if @machines.all[id].outage is not none { return }
+  for _, record in @machines.all[id].worker.ledger.records {
     if record.place is not :waiting { continue }
     start = @running.get(id) else panic("a worker is idle while it has a job")
     if start.at < @now { continue }
@@ -280,7 +280,7 @@ test "each job has one owner at every tick, and ends with its newest change" (se
     expect finishes + outcome.canceled.count(canceled => canceled == id) == 1
     expect finishes == 1 or asked.is_canceled
 
-    for machine in simulation.machines {
+    for machine in simulation.machines.all {
       record = machine.worker.ledger.records.get(id) else continue
       expect record.place is :finished | :dropped | :sent(_) | :remembered
       if record.place is :sent(_) | :remembered { continue }
@@ -309,7 +309,7 @@ test "each worker's mail is sent, its timer is set, and its start is reported tr
   var simulation = Simulation.new(scenario, random_settings(edit rng))
   while simulation.next_tick() is some(tick) {
     simulation.play_tick(tick)
-    for id, machine in simulation.machines {
+    for id, machine in simulation.machines.all {
       if machine.outage is not none { continue }
       var worker = copy machine.worker
       expect worker.take_outbox() == []
@@ -379,13 +379,13 @@ test "each line goes at once to its job's own worker, or is held for it" (seed: 
       if line.is_held {
         held[line.home].push(line.job)
       } else {
-        record = simulation.machines[line.home].worker.ledger.records[line.job.id]
+        record = simulation.machines.all[line.home].worker.ledger.records[line.job.id]
         expect record.job.version >= line.job.version
         expect record.job.failed_over_at == line.job.failed_over_at
       }
     }
 
-    for id, machine in simulation.machines { expect (machine.outage?.held else []) == held[id] }
+    for id, machine in simulation.machines.all { expect (machine.outage?.held else []) == held[id] }
   }
 }
 
@@ -393,17 +393,17 @@ test "each line goes at once to its job's own worker, or is held for it" (seed: 
 fn Simulation.expect_heard_by_one(edit self, id: JobId, change: Change) {
   Submitter { job: last, home } = @submitters[id]
   up = List
-    .filled_by(@machines.size, step => WorkerId((home + step) % @machines.size))
-    .filter(worker => @machines[worker].outage is none)
+    .filled_by(@machines.all.size, step => WorkerId((home + step) % @machines.all.size))
+    .filter(worker => @machines.all[worker].outage is none)
   holder = up.first_where(worker => {
-    @machines[worker].worker.ledger.records.get(id)?.place is some(:waiting | :running)
+    @machines.all[worker].worker.ledger.records.get(id)?.place is some(:waiting | :running)
   })
 
   is_ignored = last.is_canceled and change is not :cancel
   chosen = if is_ignored { none } else if up.has(home) { home } else { holder else up.first() }
-  before = @machines.map(machine => machine.worker.ledger.records.get(id))
+  before = @machines.all.map(machine => machine.worker.ledger.records.get(id))
   _ = @apply(:change(id, change))
-  for worker, machine in @machines {
+  for worker, machine in @machines.all {
     record = machine.worker.ledger.records.get(id)
     expect if chosen == worker {
       record?.job == last.changed(change)
@@ -455,7 +455,7 @@ test "a job that failed over never goes to a worker that has been down ever sinc
   while simulation.next_tick() is some(tick) {
     simulation.play_tick(tick)
     for line in failed_over {
-      for machine in simulation.machines {
+      for machine in simulation.machines.all {
         if machine.worker.ledger.records.get(line.job.id)?.place is some(:sending(to)) {
           expect not stays_down(scenario, to, line.at, tick)
         }
