@@ -11,9 +11,9 @@ pub fn random_scenario(edit rng: random.Rng, worker_count: Int) -> Scenario {
   var lines: List<Text> = ["workers {worker_count}"]
   for job in 0..rng.between(1, 40) {
     at = rng.below(30)
-    home = if rng.chance(0.6) { 1 } else { rng.between(1, worker_count) }
+    named = if rng.chance(0.6) { 1 } else { rng.between(1, worker_count) }
     lines.push(
-      "{at} submit {job} to {home} priority {rng.between(-2, 3)} work {rng.between(1, 12)}"
+      "{at} submit {job} to {named} priority {rng.between(-2, 3)} work {rng.between(1, 12)}"
     )
     for _ in 0..rng.below(4) {
       lines.push("{at + rng.below(40)} change {job} priority {rng.between(-2, 3)}")

@@ -13,7 +13,7 @@ import ./jobs { Change, Job, JobId, Priority, Tick, Ticks, WorkerId }
 pub type WorkerCount = u16 where it >= 1
 
 pub type Action =
-  | submit(job: Job, home: WorkerId)
+  | submit(job: Job, named: WorkerId)
   | change(job: JobId, change: Change)
   | crash(worker: WorkerId, length: Ticks)
   | isolate(worker: WorkerId, length: Ticks)
@@ -93,11 +93,11 @@ fn tick_of(line: Line) -> u32 {
 
 fn parse_action(words: [Str], worker_count: WorkerCount, edit ids: Map<Text, JobId>) -> Action {
   match words {
-    ["submit", name, "to", home, "priority", priority, "work", work] => {
+    ["submit", name, "to", named, "priority", priority, "work", work] => {
       if ids.has(name) { fail Problem.repeated_job }
       job = Job { id: ids.size, work: parse_length(work), priority: parse_priority(priority) }
       ids[name] = job.id
-      :submit(job, parse_worker(home, worker_count))
+      :submit(job, parse_worker(named, worker_count))
     }
     ["change", name, "priority", priority] =>
       :change(find_job(ids, name), :set_priority(parse_priority(priority)))

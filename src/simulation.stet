@@ -2,7 +2,7 @@
 import random
 import sorted
 import ./dealing { Depth }
-import ./failover { first_up }
+import ./failover { Failover }
 import ./jobs { Change, Job, JobId, Tick, Ticks, WorkerId }
 import ./machines { Machines }
 import ./network { Conditions, Network }
@@ -26,7 +26,7 @@ type Simulation {
   scenario: read Scenario,
   network: Network,
   machines: Machines,
-  failover: Bool,
+  failover: Failover,
   observer: Observer,
   now: Tick = 0,
   events_done: Size = 0,
@@ -60,7 +60,8 @@ fn Simulation.new(scenario: Scenario, settings: Settings) -> Simulation {
   var rng = random.new(settings.seed)
   network = Network.new(settings.conditions, random.new(rng.next()))
   machines = Machines.new(policy, edit rng)
-  Simulation { scenario, network, machines, failover: settings.failover, observer: Observer.new() }
+  failover = Failover { is_on: settings.failover }
+  Simulation { scenario, network, machines, failover, observer: Observer.new() }
 }
 
 // Returns none once nothing is left to happen.
@@ -111,7 +112,7 @@ fn Simulation.apply(edit self, action: Action) -> WorkerId {
   // With failover, if any worker is up, one that's up has the new job and nothing more is held.
   claim if action is :submit(job, _)
       and job.id == (old @submitters).size
-      and @failover
+      and @failover.is_on
       and any machine in old @machines.all { machine.outage is none } {
     @machines.all[result].outage is none
       and @machines.all[result].worker.ledger.records.has(job.id)
@@ -121,8 +122,7 @@ fn Simulation.apply(edit self, action: Action) -> WorkerId {
 
   match action {
     :submit(asked, named) => {
-      home = @taker_for(named)
-      job = if home == named { asked } else { Job { ..asked, failed_over_at: u32(@now) } }
+      (job, home) = @failover.place(asked, named, @machines, @now)
       @submit(job, home)
       @submitters.push(Submitter { job, home })
       home
@@ -139,26 +139,6 @@ fn Simulation.apply(edit self, action: Action) -> WorkerId {
   }
 }
 
-// Returns `home`, unless a line that's meant for it fails over to the next worker that's up.
-fn Simulation.taker_for(self, home: WorkerId) -> WorkerId {
-  spec count = @machines.all.size
-  claim if @failover and any machine in @machines.all { machine.outage is none } {
-    result < count and @machines.all[result].outage is none and every id, machine in @machines.all {
-      if machine.outage is none { steps(home, result, count) <= steps(home, id, count) }
-    }
-  } else {
-    result == home
-  }
-
-  if not @failover or @machines.is_up(home) { return home }
-  first_up(@machines.up, home) else home
-}
-
-// How far it is from one worker to another, counting upward and going round.
-spec fn steps(from: Int, to: Int, count: Int) -> Int {
-  if to >= from { to - from } else { to + count - from }
-}
-
 // Returns the worker that hears the change first.
 fn Simulation.change(edit self, id: JobId, change: Change) -> WorkerId {
   Submitter { job: last, home } = @submitters[id]
@@ -169,27 +149,9 @@ fn Simulation.change(edit self, id: JobId, change: Change) -> WorkerId {
   @submit(job, home)
   @submitters[id].job = job
 
-  if not @failover or @machines.is_up(home) { return home }
-  taker = @holder_of(id) else @taker_for(home)
-  if taker != home { @machines.worker(taker).hear(job, @now) }
-  taker
-}
-
-// Returns the worker that's up and has the job waiting or running, by following the job's trail.
-fn Simulation.holder_of(self, id: JobId) -> WorkerId? {
-  var stop = @submitters[id].home, moves = 0
-  loop {
-    record = try @machines.all[stop].worker.ledger.records.get(id)
-    if record.moves < moves { return none }  // The job is still on its way to this stop.
-    match record.place {
-      :sending(to) | :sent(to) => {
-        stop = to
-        moves = record.moves + 1
-      }
-      :waiting | :running => return if @machines.is_up(stop) { stop } else { none }
-      :remembered | :finished | :dropped => return none
-    }
-  }
+  taker = @failover.taker_of_change(id, home, @machines)
+  if taker is some(other) { @machines.worker(other).hear(job, @now) }
+  taker else home
 }
 
 // Gives a new job or a new version to its home, now or when that restarts.

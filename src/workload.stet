@@ -33,9 +33,9 @@ pub fn Workload.write<E>(self, add_line: fn(Str) fails E) {
   add_line("workers {@workers}")
   for job in 1..=Int(@jobs) {
     at = rng.between(0, @span)
-    home = if rng.below(100) < @skew { 1 } else { rng.between(1, @workers) }
+    named = if rng.below(100) < @skew { 1 } else { rng.between(1, @workers) }
     priority = rng.between(1, max_priority)
-    add_line("{at} submit job{job} to {home} priority {priority} work {rng.between(1, max_work)}")
+    add_line("{at} submit job{job} to {named} priority {priority} work {rng.between(1, max_work)}")
 
     latest = min(at + max_change_delay, Int(@span))
     if rng.below(100) < @changes {
