@@ -15,11 +15,11 @@ pub type Cluster {
   watched: JobId,
   // Each version of the job that its submitter has made.
   versions: List<Job>,
-  // The worker that the job is submitted to, its home, and then each that it's given to.
-  route: List<WorkerId>,
+  // The job's own worker, which took its submission, and then each that it's given to.
+  trail: List<WorkerId>,
 }
   claim every id, worker in @workers { worker.ledger.worker == id }
-  claim @route.size >= 1 and every id in @route { id < @workers.size }
+  claim @trail.size >= 1 and every id in @trail { id < @workers.size }
 
   // The versions are numbered in order, and none follows a cancel.
   claim @versions.size >= 1
@@ -36,14 +36,14 @@ pub type Cluster {
     }
   }
 
-  // Records all agree with the one route.
+  // Records all agree with the one trail.
   claim every id, worker in @workers {
-    if worker.ledger.records.get(@watched) is some(record) { is_on_route(record, id, @route) }
+    if worker.ledger.records.get(@watched) is some(record) { is_on_trail(record, id, @trail) }
   }
 
   // The job has reached every stop but perhaps the last, and whatever was confirmed has arrived.
-  claim every moves in 0..@route.size - 1 {
-    has_reached(@workers[@route[moves]].ledger, @watched, moves, 0)
+  claim every moves in 0..@trail.size - 1 {
+    has_reached(@workers[@trail[moves]].ledger, @watched, moves, 0)
   }
   claim every worker in @workers {
     if worker.ledger.records.get(@watched) is some(record) and record.place is :sent(to) {
@@ -53,9 +53,9 @@ pub type Cluster {
   }
 
   // What a message says of the job is true, and stays true however long it's delayed.
-  claim every envelope in @network { is_true(envelope, @workers, @watched, @versions, @route) }
+  claim every envelope in @network { is_true(envelope, @workers, @watched, @versions, @trail) }
   claim every worker in @workers {
-    every envelope in worker.outbox() { is_true(envelope, @workers, @watched, @versions, @route) }
+    every envelope in worker.outbox() { is_true(envelope, @workers, @watched, @versions, @trail) }
   }
 
   // With exchanges off, no message is ever sent, of this job or any other.
@@ -68,15 +68,15 @@ spec fn is_true(
   workers: [Worker],
   watched: JobId,
   versions: [Job],
-  route: [WorkerId],
+  trail: [WorkerId],
 ) -> Bool {
   match envelope.message {
     :summary(_) | :request(_) => true
     :handoff(handoff) => if handoff.job.id == watched {
       // Only a worker that has had the job sends it or a change of it, and only to the next stop.
       is_one_of(handoff.job, versions)
-        and route.get(handoff.moves - 1) == handoff.from
-        and route.get(handoff.moves) == handoff.to
+        and trail.get(handoff.moves - 1) == handoff.from
+        and trail.get(handoff.moves) == handoff.to
     } else {
       true
     }
@@ -96,12 +96,12 @@ spec fn is_true(
 
 spec fn is_one_of(job: Job, versions: [Job]) -> Bool { versions.get(job.version) == job }
 
-spec fn is_on_route(record: Record, worker: Int, route: [WorkerId]) -> Bool {
-  is_at_its_stop = route.get(record.moves) == worker
+spec fn is_on_trail(record: Record, worker: Int, trail: [WorkerId]) -> Bool {
+  is_at_its_stop = trail.get(record.moves) == worker
   match record.place {
-    :remembered => route.get(0) != worker
-    :sending(to) | :sent(to) => is_at_its_stop and route.get(record.moves + 1) == to
-    :waiting | :running | :finished | :dropped => is_at_its_stop and record.moves + 1 == route.size
+    :remembered => trail.get(0) != worker
+    :sending(to) | :sent(to) => is_at_its_stop and trail.get(record.moves + 1) == to
+    :waiting | :running | :finished | :dropped => is_at_its_stop and record.moves + 1 == trail.size
   }
 }
 
@@ -123,11 +123,11 @@ spec fn is_sending(ledger: Ledger, id: JobId) -> Bool {
 
 spec fn Cluster.newest(self) -> Job { @versions[@versions.size - 1] }
 
-pub fn Cluster.new(policy: Policy, seeds: [Int], job: Job, home: WorkerId) -> Cluster {
-  require home < seeds.size, job.version == 0
+pub fn Cluster.new(policy: Policy, seeds: [Int], job: Job, own_worker: WorkerId) -> Cluster {
+  require own_worker < seeds.size, job.version == 0
 
   workers = List.filled_by(seeds.size, id => Worker.new(id, policy, random.new(seeds[id])))
-  Cluster { policy, workers, network: [], watched: job.id, versions: [job], route: [home] }
+  Cluster { policy, workers, network: [], watched: job.id, versions: [job], trail: [own_worker] }
 }
 
 // The submitter makes a new version, unless it has canceled the job.
@@ -136,38 +136,38 @@ pub fn Cluster.change(edit self, change: Change) {
   if not job.is_canceled { @versions.push(job.changed(change)) }
 }
 
-// Versions may reach the job's home late, twice or out of order.
-pub fn Cluster.submit(edit self, version: Size, now: Tick) {
+// Versions may reach the job's own worker late, twice or out of order.
+pub fn Cluster.hear_own(edit self, version: Size, now: Tick) {
   require version < @versions.size
 
   claim if version == @versions.size - 1 {
-    @workers[@route[0]].ledger.records.get(@watched)?.job == @newest()
+    @workers[@trail[0]].ledger.records.get(@watched)?.job == @newest()
   }
 
-  @workers[@route[0]].submit(@versions[version], now)
+  @workers[@trail[0]].hear_own(@versions[version], now)
 }
 
-// Any version may also be given to any other worker, whether or not the home is down.
-pub fn Cluster.hear(edit self, id: WorkerId, version: Size, now: Tick) {
-  require id < @workers.size, id != @route[0], version < @versions.size
+// Any version may also be given to any other worker, whether or not the job's own is down.
+pub fn Cluster.hear_failed_over(edit self, id: WorkerId, version: Size, now: Tick) {
+  require id < @workers.size, id != @trail[0], version < @versions.size
 
   claim if version == @versions.size - 1 {
     @workers[id].ledger.records.get(@watched)?.job == @newest()
   }
 
-  @workers[id].hear(@versions[version], now)
+  @workers[id].hear_failed_over(@versions[version], now)
 }
 
-pub fn Cluster.submit_another(edit self, id: WorkerId, job: Job, now: Tick) {
+pub fn Cluster.hear_another_own(edit self, id: WorkerId, job: Job, now: Tick) {
   require id < @workers.size, job.id != @watched
 
-  @workers[id].submit(job, now)
+  @workers[id].hear_own(job, now)
 }
 
-pub fn Cluster.hear_another(edit self, id: WorkerId, job: Job, now: Tick) {
+pub fn Cluster.hear_another_failed_over(edit self, id: WorkerId, job: Job, now: Tick) {
   require id < @workers.size, job.id != @watched
 
-  @workers[id].hear(job, now)
+  @workers[id].hear_failed_over(job, now)
 }
 
 pub fn Cluster.send(edit self, id: WorkerId) {
@@ -186,7 +186,7 @@ pub fn Cluster.deliver(edit self, index: Size, now: Tick) {
   @workers[envelope.to].receive(envelope, now)
   if was_waiting
       and @workers[envelope.to].ledger.records.get(@watched)?.place is some(:sending(to)) {
-    @route.push(to)
+    @trail.push(to)
   }
 }
 
@@ -226,16 +226,16 @@ pub proof fn no_job_has_two_owners(cluster: Cluster) {
 
 // Once a job is submitted, a worker holds it, or else one is still sending it to its next owner.
 pub proof fn no_job_is_lost(cluster: Cluster) {
-  spec last = cluster.route.size - 1
+  spec last = cluster.trail.size - 1
 
-  require cluster.workers[cluster.route[0]].ledger.records.has(cluster.watched)
+  require cluster.workers[cluster.trail[0]].ledger.records.has(cluster.watched)
 
-  claim holds(cluster.workers[cluster.route[last]].ledger, cluster.watched)
+  claim holds(cluster.workers[cluster.trail[last]].ledger, cluster.watched)
     or (last >= 1
-      and cluster.workers[cluster.route[last - 1]].ledger.records.get(cluster.watched)
+      and cluster.workers[cluster.trail[last - 1]].ledger.records.get(cluster.watched)
         is some(record)
       and record.moves + 1 == last
-      and record.place == :sending(cluster.route[last]))
+      and record.place == :sending(cluster.trail[last]))
 }
 
 pub proof fn only_its_submitter_cancels_a_job(cluster: Cluster) {
@@ -246,16 +246,16 @@ pub proof fn only_its_submitter_cancels_a_job(cluster: Cluster) {
   }
 }
 
-// Once a worker that has had the job, such as its home, has taken in the submitter's newest version
+// Once the job's own worker, or any that has had the job, has heard the submitter's newest version
 // and nobody has a handoff of the job left to send, its owner has that very version, with its
 // priority and its cancel.
 pub proof fn the_owner_has_what_was_submitted(cluster: Cluster, taker: WorkerId) {
   require taker < cluster.workers.size
-  require taker == cluster.route[0] or cluster.workers[taker].ledger.has_had(cluster.watched)
+  require taker == cluster.trail[0] or cluster.workers[taker].ledger.has_had(cluster.watched)
   require cluster.workers[taker].ledger.records.get(cluster.watched)?.job == cluster.newest()
   require every worker in cluster.workers { not is_sending(worker.ledger, cluster.watched) }
 
-  spec owner = cluster.workers[cluster.route[cluster.route.size - 1]].ledger
+  spec owner = cluster.workers[cluster.trail[cluster.trail.size - 1]].ledger
   claim holds(owner, cluster.watched)
     and owner.records.get(cluster.watched)?.job == cluster.newest()
 
@@ -268,12 +268,12 @@ pub proof fn changes_reach_the_owner(cluster: Cluster, id: WorkerId) {
   require id < cluster.workers.size, cluster.workers[id].ledger.has_had(cluster.watched)
   require every worker in cluster.workers { not is_sending(worker.ledger, cluster.watched) }
 
-  spec owner = cluster.workers[cluster.route[cluster.route.size - 1]].ledger
+  spec owner = cluster.workers[cluster.trail[cluster.trail.size - 1]].ledger
   claim if cluster.workers[id].ledger.records.get(cluster.watched) is some(record) {
     holds(owner, cluster.watched) and has_reached(owner, cluster.watched, 0, record.job.version)
   }
 
-  decreases cluster.route.size
+  decreases cluster.trail.size
     - (cluster.workers[id].ledger.records.get(cluster.watched)?.moves else 0)
 
   if cluster.workers[id].ledger.records.get(cluster.watched)?.place is some(:sent(to)) {

@@ -2,11 +2,11 @@
 test "a job moves, and a late change follows it through a restart and repeated messages" {
   policy = Policy { worker_count: 2, depth: 4, period: 100, retry_after: 1 }
   var cluster = Cluster.new(policy, [1, 2], Job { id: 0, work: 1, priority: 1 }, 0)
-  cluster.submit(0, 0)
+  cluster.hear_own(0, 0)
   for now in 0..6 {
     if now == 3 {
       cluster.change(:set_priority(9))
-      cluster.submit(1, now)
+      cluster.hear_own(1, now)
       cluster.restart(0, now)
     }
 
@@ -21,23 +21,23 @@ test "a job moves, and a late change follows it through a restart and repeated m
 
   cluster.finish(1)
   changed = Job { id: 0, work: 1, priority: 9, version: 1 }
-  expect cluster.route == [0, 1]
+  expect cluster.trail == [0, 1]
   expect cluster.workers.map(worker => worker.ledger.records[0]) == [
     Record { job: changed, moves: 0, place: :sent(1) },
     Record { job: changed, moves: 1, place: :finished },
   ]
 }
 
-test "a change that a third worker hears stays there, and reaches the job from its home" {
+test "a change that a third worker hears stays there, and reaches the job from its own worker" {
   // Only the first two exchange jobs, so the third never has this one.
   policy = Policy { worker_count: 2, depth: 4, period: 100, retry_after: 1 }
   var cluster = Cluster.new(policy, [1, 2, 3], Job { id: 0, work: 1, priority: 1 }, 0)
-  cluster.submit(0, 0)
+  cluster.hear_own(0, 0)
   for now in 0..8 {
     if now == 4 {
       cluster.change(:cancel)
-      cluster.hear(2, 1, now)
-      cluster.submit(1, now)
+      cluster.hear_failed_over(2, 1, now)
+      cluster.hear_own(1, now)
     }
 
     for id in 0..3 {

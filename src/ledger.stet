@@ -72,10 +72,10 @@ pub type Ledger {
   claim every method { follows(self, old self) }
 
   // A worker makes up no job and no version. These three keep only the one that they're given.
-  claim every method except [submit, hear, receive] { has_same_jobs(self, old self) }
+  claim every method except [hear_own, hear_failed_over, receive] { has_same_jobs(self, old self) }
 
   // A job that has never come here is never this worker's to start or to send.
-  claim every method except [submit, receive] {
+  claim every method except [hear_own, receive] {
     every id, record in @records { record.place is :remembered or (old self).has_had(id) }
   }
 
@@ -187,16 +187,16 @@ pub fn Ledger.leading(self, count: Size) -> List<Urgency> {
   leaders
 }
 
-// Takes in a new job from its submitter, or any version of one that was submitted here before.
-pub fn Ledger.submit(edit self, job: Job) {
+// Takes in a new job, or a change or a cancel of one, as the job's own worker.
+pub fn Ledger.hear_own(edit self, job: Job) {
   claim has_heard(self, old self, job)
 
   record = learned(@records.get(job.id), job, 0)
   store(edit @records, edit @queue, edit @sending, record)
 }
 
-// Takes in a version of a job that was submitted to another worker.
-pub fn Ledger.hear(edit self, job: Job) {
+// Takes in a change or a cancel of a job whose own worker is another.
+pub fn Ledger.hear_failed_over(edit self, job: Job) {
   claim has_heard(self, old self, job)
 
   known = @records.get(job.id) else Record { job, moves: 0, place: :remembered }

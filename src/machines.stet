@@ -57,7 +57,7 @@ pub fn Machines.tell(edit self, id: WorkerId, job: Job, now: Tick) {
   if edit @all[id].outage is some(outage) {
     outage.held.push(job)
   } else {
-    @worker(id).submit(job, now)
+    @worker(id).hear_own(job, now)
   }
 }
 
@@ -83,7 +83,7 @@ pub fn Machines.restart_if_due(edit self, id: WorkerId, now: Tick) {
 
       invariant every heard in outage.held[..at] { machine.is_told(heard) }
 
-      machine.worker.submit(job, now)
+      machine.worker.hear_own(job, now)
     }
   }
 }

@@ -53,7 +53,7 @@ pub fn Observer.new() -> Observer {
 }
 
 // Notes a new job, or a job's newest version.
-pub fn Observer.submit(edit self, job: Job) {
+pub fn Observer.note(edit self, job: Job) {
   spec stage = (old @jobs).get(job.id)?.stage else :not_started
   claim is_noted(@jobs, old @jobs, Seen { job, stage })
 

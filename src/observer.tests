@@ -2,7 +2,7 @@ fn job(id: JobId, priority: Priority) -> Job { Job { id, work: 1, priority } }
 
 fn observer_of(priorities: [Priority]) -> Observer {
   var observer = Observer.new()
-  for id, priority in priorities { observer.submit(job(id, priority)) }
+  for id, priority in priorities { observer.note(job(id, priority)) }
   observer
 }
 
@@ -15,16 +15,16 @@ test "only a strictly higher priority is more urgent" {
 
 test "changes and cancels count at once" {
   var observer = observer_of([5, 1])
-  observer.submit(job(1, 1).changed(:set_priority(9)))
+  observer.note(job(1, 1).changed(:set_priority(9)))
   expect observer.count_waiting_above(2) == 2
-  observer.submit(job(0, 5).changed(:cancel))
+  observer.note(job(0, 5).changed(:cancel))
   expect observer.count_waiting_above(2) == 1
 }
 
 test "a job stops waiting when it starts, and waits again if it's interrupted" {
   var observer = observer_of([5])
   observer.start(0)
-  observer.submit(job(0, 5).changed(:set_priority(9)))
+  observer.note(job(0, 5).changed(:set_priority(9)))
   expect observer.count_waiting_above(0) == 0
   observer.interrupt(0)
   expect observer.count_waiting_above(8) == 1
@@ -37,7 +37,7 @@ test "the most urgent job is the first submitted of those that wait at the highe
   var observer = observer_of([3, 5, 5])
   expect observer.most_urgent() == job(1, 5)
   observer.start(1)
-  observer.submit(job(2, 5).changed(:cancel))
+  observer.note(job(2, 5).changed(:cancel))
   expect observer.most_urgent() == job(0, 3)
   observer.start(0)
   expect observer.most_urgent() is none

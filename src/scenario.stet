@@ -39,7 +39,7 @@ pub table Problem | message: Str {
   bad_priority    | "a priority has to be a whole number from -2147483648 to 2147483647"
   bad_length      | "a length of time has to be from 1 to 4294967295 ticks"
   repeated_job    | "a job of that name has been submitted already"
-  unknown_job     | "no job of that name has been submitted by then"
+  unknown         | "no job of that name has been submitted by then"
 }
 
 pub data InvalidLine { number: Int, problem: Problem }
@@ -115,9 +115,7 @@ fn parse_action(words: [Str], worker_count: WorkerCount, edit ids: Map<Text, Job
   }
 }
 
-fn find_job(ids: Map<Text, JobId>, name: Str) -> JobId {
-  ids.get(name) else fail Problem.unknown_job
-}
+fn find_job(ids: Map<Text, JobId>, name: Str) -> JobId { ids.get(name) else fail Problem.unknown }
 
 fn parse_worker(word: Str, worker_count: WorkerCount) -> WorkerId {
   if word.to_int() is some(number) and 1 <= number <= worker_count { return number - 1 }

@@ -72,6 +72,6 @@ test problem_with {
   "5 submit b to 1 priority 1 work 0" => :bad_length
   "5 isolate 1 for ever"              => :bad_length
   "5 submit a to 1 priority 1 work 1" => :repeated_job
-  "5 cancel b"                        => :unknown_job
-  "4 cancel a"                        => :unknown_job
+  "5 cancel b"                        => :unknown
+  "4 cancel a"                        => :unknown
 }

@@ -133,8 +133,8 @@ fn SharedQueue.apply(edit self, action: Action) {
   claim @roster.now == old @roster.now
 
   match action {
-    :submit(job, _) => @observer.submit(job)
-    :change(id, change) => @observer.submit(@observer.jobs[id].job.changed(change))
+    :submit(job, _) => @observer.note(job)
+    :change(id, change) => @observer.note(@observer.jobs[id].job.changed(change))
     :crash(id, length) => {
       @roster.keep_away(id, @roster.now + length)
       if @running.has(id) { @end_run(id, :interrupted) }

@@ -19,8 +19,8 @@ pub data Settings {
   failover: Bool = false,
 }
 
-// A job's home is the worker that it was submitted to. A submitter needs no network to reach one.
-data Submitter { job: Job, home: WorkerId }
+// A job's own worker is the one that took its submission. A submitter reaches it with no network.
+data Submitter { job: Job, own_worker: WorkerId }
 
 type Simulation {
   scenario: read Scenario,
@@ -37,9 +37,9 @@ type Simulation {
   // When each machine has to be looked at. An alarm that's no longer needed does no harm.
   alarms: sorted.SortedSet<(Tick, WorkerId)> = sorted.SortedSet.new(),
 }
-  // A job's home has heard its newest version, or else is down and will hear it as it restarts.
+  // A job's own worker has heard its newest version, or is down and will hear it as it restarts.
   claim every submitter in @submitters {
-    @machines.all.get(submitter.home) is some(home) and home.is_told(submitter.job)
+    @machines.all.get(submitter.own_worker) is some(machine) and machine.is_told(submitter.job)
   }
 
 // With no clock or other port to read, the same arguments always give the same outcome.
@@ -116,16 +116,16 @@ fn Simulation.apply(edit self, action: Action) -> WorkerId {
       and any machine in old @machines.all { machine.outage is none } {
     @machines.all[result].outage is none
       and @machines.all[result].worker.ledger.records.has(job.id)
-      and @submitters[job.id].home == result
+      and @submitters[job.id].own_worker == result
       and every id, machine in @machines.all { machine.outage == (old @machines).all[id].outage }
   }
 
   match action {
     :submit(asked, named) => {
-      (job, home) = @failover.place(asked, named, @machines, @now)
-      @submit(job, home)
-      @submitters.push(Submitter { job, home })
-      home
+      (job, own_worker) = @failover.place(asked, named, @machines, @now)
+      @publish(job, own_worker)
+      @submitters.push(Submitter { job, own_worker })
+      own_worker
     }
     :change(id, change) => @change(id, change)
     :crash(id, length) => {
@@ -141,23 +141,23 @@ fn Simulation.apply(edit self, action: Action) -> WorkerId {
 
 // Returns the worker that hears the change first.
 fn Simulation.change(edit self, id: JobId, change: Change) -> WorkerId {
-  Submitter { job: last, home } = @submitters[id]
+  Submitter { job: last, own_worker } = @submitters[id]
 
   // Sending the canceled job once more would repeat its cancel, perhaps to another worker.
-  if last.is_canceled and change is not :cancel { return home }
+  if last.is_canceled and change is not :cancel { return own_worker }
   job = last.changed(change)
-  @submit(job, home)
+  @publish(job, own_worker)
   @submitters[id].job = job
 
-  taker = @failover.taker_of_change(id, home, @machines)
-  if taker is some(other) { @machines.worker(other).hear(job, @now) }
-  taker else home
+  taker = @failover.taker_of_change(id, own_worker, @machines)
+  if taker is some(other) { @machines.worker(other).hear_failed_over(job, @now) }
+  taker else own_worker
 }
 
-// Gives a new job or a new version to its home, now or when that restarts.
-fn Simulation.submit(edit self, job: Job, home: WorkerId) {
-  @observer.submit(job)
-  @machines.tell(home, job, @now)
+// Makes a new job, or a job's newest version, known to the observer and to the job's own worker.
+fn Simulation.publish(edit self, job: Job, own_worker: WorkerId) {
+  @observer.note(job)
+  @machines.tell(own_worker, job, @now)
 }
 
 fn Simulation.crash(edit self, id: WorkerId, until: Tick) {

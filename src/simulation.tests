@@ -235,7 +235,12 @@ test "when every message is lost, a cancel still reaches its worker, and the run
 // Counts the workers that hold the job, the handoffs that would give it to one, and its submitter
 // if it has yet to get through. A job should have just one of these.
 fn Simulation.count_entitled(self, id: JobId) -> Int {
-  var count = if @machines.all[@submitters[id].home].worker.ledger.records.has(id) { 0 } else { 1 }
+  var count = if @machines.all[@submitters[id].own_worker].worker.ledger.records.has(id) {
+    0
+  } else {
+    1
+  }
+
   for machine in @machines.all {
     record = machine.worker.ledger.records.get(id) else continue
     match record.place {
@@ -296,7 +301,7 @@ test "a job that starts at its own worker does so with every change made by then
   lines = lines_of(scenario, settings.failover)
   for run in play(scenario, settings).runs {
     Start { at, worker, known, .. } = run.start
-    if not lines.any(line => line.job.id == known.id and line.home == worker) { continue }
+    if not lines.any(line => line.job.id == known.id and line.own_worker == worker) { continue }
     expect asked_by(scenario, at)[known.id]
       == Asked { priority: known.priority, is_canceled: false }
   }
@@ -331,7 +336,7 @@ fn is_down(events: [Event], worker: Int, now: Tick) -> Bool {
   })
 }
 
-data Line { at: Tick, job: Job, home: WorkerId, is_held: Bool }
+data Line { at: Tick, job: Job, own_worker: WorkerId, is_held: Bool }
 
 // Each submission, change and cancel, and its job's own worker, by the ticket's words.
 fn lines_of(scenario: Scenario, failover: Bool) -> List<Line> {
@@ -340,7 +345,7 @@ fn lines_of(scenario: Scenario, failover: Bool) -> List<Line> {
   var lines = List<Line>()
   for index, event in scenario.events {
     earlier = scenario.events[..index]
-    (job, home) = match event.action {
+    (job, own_worker) = match event.action {
       :submit(job, named) => {
         tried = List.filled_by(tries, step => WorkerId((named + step) % count))
         taker = tried.first_where(id => not is_down(earlier, id, event.at)) else named
@@ -349,12 +354,17 @@ fn lines_of(scenario: Scenario, failover: Bool) -> List<Line> {
       :change(id, change) => {
         last = lines.last_where(line => line.job.id == id) else panic("the job was submitted")
         if last.job.is_canceled and change is not :cancel { continue }
-        (last.job.changed(change), last.home)
+        (last.job.changed(change), last.own_worker)
       }
       :crash(_, _) | :isolate(_, _) => continue
     }
 
-    lines.push(Line { at: event.at, job, home, is_held: is_down(earlier, home, event.at) })
+    lines.push(Line {
+      at: event.at,
+      job,
+      own_worker,
+      is_held: is_down(earlier, own_worker, event.at),
+    })
   }
 
   lines
@@ -375,11 +385,11 @@ test "each line goes at once to its job's own worker, or is held for it" (seed: 
     }
 
     for line in lines.filter(line => line.at == tick) {
-      expect simulation.submitters[line.job.id].home == line.home
+      expect simulation.submitters[line.job.id].own_worker == line.own_worker
       if line.is_held {
-        held[line.home].push(line.job)
+        held[line.own_worker].push(line.job)
       } else {
-        record = simulation.machines.all[line.home].worker.ledger.records[line.job.id]
+        record = simulation.machines.all[line.own_worker].worker.ledger.records[line.job.id]
         expect record.job.version >= line.job.version
         expect record.job.failed_over_at == line.job.failed_over_at
       }
@@ -391,16 +401,23 @@ test "each line goes at once to its job's own worker, or is held for it" (seed: 
 
 // Plays a change or a cancel, and checks it against a search of every worker.
 fn Simulation.expect_heard_by_one(edit self, id: JobId, change: Change) {
-  Submitter { job: last, home } = @submitters[id]
+  Submitter { job: last, own_worker } = @submitters[id]
   up = List
-    .filled_by(@machines.all.size, step => WorkerId((home + step) % @machines.all.size))
+    .filled_by(@machines.all.size, step => WorkerId((own_worker + step) % @machines.all.size))
     .filter(worker => @machines.all[worker].outage is none)
   holder = up.first_where(worker => {
     @machines.all[worker].worker.ledger.records.get(id)?.place is some(:waiting | :running)
   })
 
   is_ignored = last.is_canceled and change is not :cancel
-  chosen = if is_ignored { none } else if up.has(home) { home } else { holder else up.first() }
+  chosen = if is_ignored {
+    none
+  } else if up.has(own_worker) {
+    own_worker
+  } else {
+    holder else up.first()
+  }
+
   before = @machines.all.map(machine => machine.worker.ledger.records.get(id))
   _ = @apply(:change(id, change))
   for worker, machine in @machines.all {

@@ -46,12 +46,14 @@ pub type Worker {
 }
   // The ledger's own rules hold here too, where code could put another ledger in its place.
   claim every method { follows(@ledger, old @ledger) and @policy == old @policy }
-  claim every method except [submit, hear, receive] { has_same_jobs(@ledger, old @ledger) }
+  claim every method except [hear_own, hear_failed_over, receive] {
+    has_same_jobs(@ledger, old @ledger)
+  }
   claim every method except [start, finish, restart] { @ledger.running == (old @ledger).running }
 
   // Only these write to the ledger, and the cluster's proof drives each of them. To add one here,
   // add it to Cluster too.
-  claim every pub method except [submit, hear, receive, start, finish, restart] {
+  claim every pub method except [hear_own, hear_failed_over, receive, start, finish, restart] {
     identical(@ledger, old @ledger)
   }
 
@@ -192,21 +194,21 @@ pub fn Worker.take_outbox(edit self) -> List<Envelope> {
   replace(edit @mail.outbox, [])
 }
 
-// Takes in a new job, or a change to one that was submitted here.
-pub fn Worker.submit(edit self, job: Job, now: Tick) {
+// Takes in a new job, or a change or a cancel of one, as the job's own worker.
+pub fn Worker.hear_own(edit self, job: Job, now: Tick) {
   claim has_heard(@ledger, old @ledger, job)
 
   owed = @ledger.unconfirmed(job.id)
-  @ledger.submit(job)
+  @ledger.hear_own(job)
   @mail.forward_news(owed, @ledger.unconfirmed(job.id), now)
 }
 
-// Takes in a change to a job that was submitted to another worker.
-pub fn Worker.hear(edit self, job: Job, now: Tick) {
+// Takes in a change or a cancel of a job whose own worker is another.
+pub fn Worker.hear_failed_over(edit self, job: Job, now: Tick) {
   claim has_heard(@ledger, old @ledger, job)
 
   owed = @ledger.unconfirmed(job.id)
-  @ledger.hear(job)
+  @ledger.hear_failed_over(job)
   @mail.forward_news(owed, @ledger.unconfirmed(job.id), now)
 }
 

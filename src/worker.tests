@@ -5,7 +5,7 @@ fn job(id: JobId) -> Job { Job { id, work: 1, priority: i32(-id) } }
 
 fn worker_with(id: WorkerId, jobs: [JobId], policy: Policy = pair) -> Worker {
   var worker = Worker.new(id, policy, random.new(1))
-  for each_id in jobs { worker.submit(job(each_id), 0) }
+  for each_id in jobs { worker.hear_own(job(each_id), 0) }
   _ = worker.start()
   worker
 }
@@ -58,7 +58,7 @@ test "a job that failed over after a summary was made takes its turn in the deal
   (failed_over_at, left) = each((4, [2, 4]), (5, [2, 4]), (6, [2, 3, 4]))
   var ann = worker_with(0, [0, 9]), bo = worker_with(1, [1, 2, 4, 5])
   ann.run_timers(5)
-  bo.submit(Job { ..job(3), failed_over_at: u32(failed_over_at) }, 6)
+  bo.hear_own(Job { ..job(3), failed_over_at: u32(failed_over_at) }, 6)
   for envelope in ann.take_outbox() { bo.receive(envelope, 7) }
   expect bo.waiting() == left
 }
@@ -114,14 +114,14 @@ test "a change is sent on after a job that has left" {
   talk(edit ann, edit bo)
   expect bo.waiting() == [3]
 
-  ann.submit(job(3).changed(:cancel), 0)
+  ann.hear_own(job(3).changed(:cancel), 0)
   talk(edit ann, edit bo)
   expect bo.waiting() == []
 }
 
 test "a change to a job that a worker has never had isn't sent, and outlasts a restart" {
   var bo = worker_with(1, [])
-  bo.hear(job(1).changed(:cancel), 0)
+  bo.hear_failed_over(job(1).changed(:cancel), 0)
   expect bo.take_outbox() == [] and bo.next_timer() is none
   bo.restart(0)
   expect bo.take_outbox() == [] and bo.next_timer() is none
