@@ -71,11 +71,13 @@ pub type Ledger {
 
   claim every method { follows(self, old self) }
 
-  // A worker makes up no job and no version. These three keep only the one that they're given.
-  claim every method except [hear_own, hear_failed_over, receive] { has_same_jobs(self, old self) }
+  // A worker makes up no job and no version. These keep only the one that they're given.
+  claim every method except [hear, hear_own, hear_failed_over, receive] {
+    has_same_jobs(self, old self)
+  }
 
   // A job that has never come here is never this worker's to start or to send.
-  claim every method except [hear_own, receive] {
+  claim every method except [hear, hear_own, receive] {
     every id, record in @records { record.place is :remembered or (old self).has_had(id) }
   }
 
@@ -139,6 +141,14 @@ pub spec fn Ledger.owes(self, handoff: Handoff) -> Bool {
     and handoff.moves == record.moves + 1
 }
 
+// Whether `onward` is the handoff of this job that's owed now and wasn't before, if there is one.
+spec fn is_newly_owed(onward: Handoff?, after: Ledger, before: Ledger, id: JobId) -> Bool {
+  every handoff: Handoff {
+    (onward == handoff)
+      == (handoff.job.id == id and after.owes(handoff) and not before.owes(handoff))
+  }
+}
+
 pub fn Ledger.new(worker: WorkerId) -> Ledger {
   claim result.worker == worker and result.records.is_empty()
 
@@ -188,19 +198,44 @@ pub fn Ledger.leading(self, count: Size) -> List<Urgency> {
 }
 
 // Takes in a new job, or a change or a cancel of one, as the job's own worker.
-pub fn Ledger.hear_own(edit self, job: Job) {
-  claim has_heard(self, old self, job)
+pub fn Ledger.hear_own(edit self, job: Job) -> Handoff? {
+  claim has_heard(self, old self, job) and is_newly_owed(result, self, old self, job.id)
 
-  record = learned(@records.get(job.id), job, 0)
-  store(edit @records, edit @queue, edit @sending, record)
+  @hear(job, by_move: 0)
 }
 
 // Takes in a change or a cancel of a job whose own worker is another.
-pub fn Ledger.hear_failed_over(edit self, job: Job) {
-  claim has_heard(self, old self, job)
+pub fn Ledger.hear_failed_over(edit self, job: Job) -> Handoff? {
+  claim has_heard(self, old self, job) and is_newly_owed(result, self, old self, job.id)
 
+  @hear(job, by_move: none)
+}
+
+pub fn Ledger.receive(edit self, handoff: Handoff) -> (Receipt, Handoff?) {
+  require handoff.to == @worker
+
+  claim has_heard(self, old self, handoff.job) and result.0.handoff == handoff
+  claim is_newly_owed(result.1, self, old self, handoff.job.id)
+
+  (Receipt { handoff }, @hear(handoff.job, by_move: handoff.moves))
+}
+
+// Takes in a version of a job, whichever of those three ways it came. `by_move` is the move that
+// brings the job to this worker, where a submission is move 0, or none if only a change has come.
+//
+// If the job has left and this version is news, it returns the handoff that has to carry it on.
+fn Ledger.hear(edit self, job: Job, by_move: Size?) -> Handoff? {
+  owed_before = @unconfirmed(job.id)
   known = @records.get(job.id) else Record { job, moves: 0, place: :remembered }
-  store(edit @records, edit @queue, edit @sending, updated(known, job))
+  record = if by_move is some(moves) and is_new_arrival(known, moves) {
+    after_arrival(known, job, moves)
+  } else {
+    after_change(known, job)
+  }
+
+  store(edit @records, edit @queue, edit @sending, record)
+  owed = @unconfirmed(job.id)
+  if owed != owed_before { owed } else { none }
 }
 
 // Gives a job to another worker, and returns the handoff to send. Only a waiting job can be given.
@@ -236,16 +271,6 @@ pub fn Ledger.all_unconfirmed(self) -> List<Handoff> {
 
   ids = @sending.keys().sorted_by(id => @records.position(id) else panic("the job has a record"))
   ids.map(id => @unconfirmed(id) else panic("the job is being sent"))
-}
-
-pub fn Ledger.receive(edit self, handoff: Handoff) -> Receipt {
-  require handoff.to == @worker
-
-  claim has_heard(self, old self, handoff.job) and result.handoff == handoff
-
-  record = learned(@records.get(handoff.job.id), handoff.job, handoff.moves)
-  store(edit @records, edit @queue, edit @sending, record)
-  Receipt { handoff }
 }
 
 // A receipt for an earlier move or an older version confirms nothing.
@@ -328,18 +353,19 @@ fn queued(job: Job) -> Place {
   if job.is_canceled { :dropped } else { :waiting }
 }
 
-// Returns a job's record once the worker has heard that this move brought this version to it.
-fn learned(known: Record?, heard: Job, moves: Size) -> Record {
-  record = known else return Record { job: heard, moves, place: queued(heard) }
-  has_arrived =
-    record.place is :remembered or (record.place is :sending(_) | :sent(_) and moves > record.moves)
-  if not has_arrived { return updated(record, heard) }
+// Whether this move brings the job here, and isn't one that the worker has seen before.
+fn is_new_arrival(record: Record, moves: Size) -> Bool {
+  record.place is :remembered or (record.place is :sending(_) | :sent(_) and moves > record.moves)
+}
+
+// Returns a job's record once the job itself has come, by this move and in this version.
+fn after_arrival(record: Record, heard: Job, moves: Size) -> Record {
   job = newest(record.job, heard)
   Record { job, moves, place: queued(job) }
 }
 
 // Returns a job's record once the worker has heard of this version, but of no new move.
-fn updated(record: Record, heard: Job) -> Record {
+fn after_change(record: Record, heard: Job) -> Record {
   job = newest(record.job, heard)
   place: Place = match record.place {
     :waiting => queued(job)

@@ -198,18 +198,14 @@ pub fn Worker.take_outbox(edit self) -> List<Envelope> {
 pub fn Worker.hear_own(edit self, job: Job, now: Tick) {
   claim has_heard(@ledger, old @ledger, job)
 
-  owed = @ledger.unconfirmed(job.id)
-  @ledger.hear_own(job)
-  @mail.forward_news(owed, @ledger.unconfirmed(job.id), now)
+  @mail.forward_news(@ledger.hear_own(job), now)
 }
 
 // Takes in a change or a cancel of a job whose own worker is another.
 pub fn Worker.hear_failed_over(edit self, job: Job, now: Tick) {
   claim has_heard(@ledger, old @ledger, job)
 
-  owed = @ledger.unconfirmed(job.id)
-  @ledger.hear_failed_over(job)
-  @mail.forward_news(owed, @ledger.unconfirmed(job.id), now)
+  @mail.forward_news(@ledger.hear_failed_over(job), now)
 }
 
 pub fn Worker.receive(edit self, envelope: Envelope, now: Tick) {
@@ -268,10 +264,9 @@ pub fn Worker.receive(edit self, envelope: Envelope, now: Tick) {
     :summary(summary) => @answer(summary, envelope.from, now)
     :request(ids) => @hand_over(ids, envelope.from, now)
     :handoff(handoff) => {
-      owed = @ledger.unconfirmed(handoff.job.id)
-      receipt = @ledger.receive(handoff)
+      (receipt, onward) = @ledger.receive(handoff)
       @mail.send(@ledger.worker, handoff.from, :receipt(receipt))
-      @mail.forward_news(owed, @ledger.unconfirmed(handoff.job.id), now)
+      @mail.forward_news(onward, now)
     }
     :receipt(receipt) => @ledger.confirm(receipt)
   }
@@ -368,9 +363,9 @@ fn Worker.hand_over(edit self, ids: [JobId], peer: WorkerId, now: Tick) {
   }
 }
 
-// Sends a change on after a job that has left, given what was owed of it before and what is now.
-fn Mail.forward_news(edit self, before: Handoff?, after: Handoff?, now: Tick) {
-  if after is some(handoff) and before != handoff { @send_handoff(handoff, now) }
+// Sends a change on after a job that has left, if the ledger has returned a handoff for that.
+fn Mail.forward_news(edit self, onward: Handoff?, now: Tick) {
+  if onward is some(handoff) { @send_handoff(handoff, now) }
 }
 
 fn Mail.send_handoff(edit self, handoff: Handoff, now: Tick) {
