@@ -160,20 +160,19 @@ pub fn Worker.restart(edit self, now: Tick) {
     if @ledger.owes(handoff) { @mail.is_sending(handoff) }
   }
 
-  var disk = replace(edit @ledger, Ledger.new(@ledger.worker))
-  disk.recover()
+  @ledger.recover()
 
   var mail = Mail { retry_after: @policy.retry_after }
-  owed = disk.all_unconfirmed()
+  owed = @ledger.all_unconfirmed()
   for at, handoff in owed {
     invariant every done in owed[..at] {
-      mail.is_sending(done) and mail.will_retry(disk, done.job.id)
+      mail.is_sending(done) and mail.will_retry(@ledger, done.job.id)
     }
 
     mail.send_handoff(handoff, now)
   }
 
-  self = Worker { ledger: disk, policy: @policy, rng: @rng, mail }
+  self = Worker { ledger: @ledger, policy: @policy, rng: @rng, mail }
 }
 
 pub fn Worker.start(edit self) -> Job? {
