@@ -69,15 +69,16 @@ pub type Ledger {
     @sending.has(id) == (@records.get(id)?.place is some(:sending(_)))
   }
 
-  claim every method { follows(self, old self) }
+  // `store` writes whatever it's given, so these three rules are for the methods that call it.
+  claim every method except [store] { follows(self, old self) }
 
   // A worker makes up no job and no version. These keep only the one that they're given.
-  claim every method except [hear, hear_own, hear_failed_over, receive] {
+  claim every method except [store, hear, hear_own, hear_failed_over, receive] {
     has_same_jobs(self, old self)
   }
 
   // A job that has never come here is never this worker's to start or to send.
-  claim every method except [hear, hear_own, receive] {
+  claim every method except [store, hear, hear_own, receive] {
     every id, record in @records { record.place is :remembered or (old self).has_had(id) }
   }
 
@@ -233,7 +234,7 @@ fn Ledger.hear(edit self, job: Job, by_move: Size?) -> Handoff? {
     after_change(known, job)
   }
 
-  store(edit @records, edit @queue, edit @sending, record)
+  @store(record)
   owed = @unconfirmed(job.id)
   if owed != owed_before { owed } else { none }
 }
@@ -251,7 +252,7 @@ pub fn Ledger.hand_over(edit self, id: JobId, to: WorkerId) -> Handoff? {
 
   record = try @records.get(id)
   if record.place is not :waiting { return none }
-  store(edit @records, edit @queue, edit @sending, Record { ..record, place: :sending(to) })
+  @store(Record { ..record, place: :sending(to) })
   @unconfirmed(id)
 }
 
@@ -285,7 +286,7 @@ pub fn Ledger.confirm(edit self, receipt: Receipt) {
   handoff = receipt.handoff
   if @unconfirmed(handoff.job.id) != handoff { return }
   record = Record { ..@records[handoff.job.id], place: :sent(handoff.to) }
-  store(edit @records, edit @queue, edit @sending, record)
+  @store(record)
 }
 
 // Whether the most urgent waiting job was started, or else there was none or one was running.
@@ -318,8 +319,7 @@ pub fn Ledger.start(edit self) -> Job? {
   if @running is not none { return none }
   id = (try @queue.first()).key.job
   record = Record { ..@records[id], place: :running }
-  store(edit @records, edit @queue, edit @sending, record)
-  @running = id
+  @store(record)
   record.job
 }
 
@@ -327,8 +327,7 @@ pub fn Ledger.finish(edit self) {
   claim old @running is some(id) and has_placed(self, old self, id, :finished)
 
   id = @running else panic("only a running job can finish")
-  store(edit @records, edit @queue, edit @sending, Record { ..@records[id], place: :finished })
-  @running = none
+  @store(Record { ..@records[id], place: :finished })
 }
 
 pub spec fn has_recovered(after: Ledger, before: Ledger) -> Bool {
@@ -344,8 +343,7 @@ pub fn Ledger.recover(edit self) {
 
   id = @running else return
   record = @records[id]
-  store(edit @records, edit @queue, edit @sending, Record { ..record, place: queued(record.job) })
-  @running = none
+  @store(Record { ..record, place: queued(record.job) })
 }
 
 // Where a job goes when this worker is to queue it.
@@ -376,21 +374,18 @@ fn after_change(record: Record, heard: Job) -> Record {
   Record { ..record, job, place }
 }
 
-// Every write goes through here, which keeps `queue` and `sending` in step with the records.
-inline fn store(
-  edit records: Map<JobId, Record>,
-  edit queue: sorted.SortedMap<Urgency, ()>,
-  edit sending: Set<JobId>,
-  record: Record,
-) {
-  if records.put(record.job.id, record) is some(earlier) and earlier.place is :waiting {
-    _ = queue.remove(earlier.job.urgency())
+// Every write goes through here, which keeps the other fields in step with the records.
+inline fn Ledger.store(edit self, record: Record) {
+  proved require not (record.place is :waiting and record.job.is_canceled)
+  proved require record.place is not :running or @running is none or @running == record.job.id
+
+  id = record.job.id
+  if @records.put(id, record) is some(earlier) {
+    if earlier.place is :waiting { _ = @queue.remove(earlier.job.urgency()) }
+    if earlier.place is :running { @running = none }
   }
 
-  if record.place is :waiting { _ = queue.put(record.job.urgency(), ()) }
-  if record.place is :sending(_) {
-    sending.add(record.job.id)
-  } else {
-    sending.swap_remove(record.job.id)
-  }
+  if record.place is :waiting { _ = @queue.put(record.job.urgency(), ()) }
+  if record.place is :running { @running = id }
+  if record.place is :sending(_) { @sending.add(id) } else { @sending.swap_remove(id) }
 }
