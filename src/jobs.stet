@@ -27,7 +27,10 @@ pub data Job {
   priority: Priority,
   is_canceled: Bool = false,
   version: Size = 0,
-  failed_over_at: u32? = none,  // The tick of its submission, if the worker named didn't take it.
+
+  // The tick of its submission, if the worker named didn't take it. A scenario's ticks fit a u32,
+  // and every record, handoff and run holds a Job, so a Tick would take a quarter more memory.
+  failed_over_at: u32? = none,
 }
 
 pub type Change = set_priority(Priority) | cancel

@@ -125,6 +125,8 @@ pub fn Roster.keep_away(edit self, id: WorkerId, until: Tick) {
   _ = @ready.remove(id)
 }
 
+// This isn't a method because it's called while `ready` is out of step with the workers, and a
+// method may only be called on a Roster whose claims hold.
 inline fn update_ready(
   edit ready: sorted.SortedMap<WorkerId, ()>,
   id: WorkerId,
