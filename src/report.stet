@@ -2,8 +2,10 @@
 import unicode
 import ./bands { Bands }
 import ./comparison { Figures, Spread, Way }
-import ./jobs { Tick }
 import ./outcome { Outcome, Run }
+
+// Past this total, a float may have too few digits to get a mean wait's hundredths right.
+const max_float_wait = 1 << 44
 
 // Lists the runs in the order that they ended, and then the canceled jobs. Only a finished run has
 // a place in the completion order.
@@ -66,25 +68,25 @@ pub fn summary(outcome: Outcome) -> Text uses nothing {
       "{finished} finished{by_when}, {outcome.canceled.size} canceled, {despite_cancel} canceled too late",
     ],
     ["starts", "{counts.size} in all, {in_order} in order, {counts.size - finished} interrupted"],
-    ["more urgent", spread(counts)],
+    ["more urgent", total_mean_and_worst(counts)],
     ["messages", "{traffic.sent} sent, {traffic.repeated} repeated, {traffic.lost} lost"],
   ]
   unicode.format_table(rows, [])
 }
 
-fn spread(counts: [Size]) -> Text {
+fn total_mean_and_worst(counts: [Size]) -> Text {
   worst = counts.max() else return "nothing started"
   total = counts.sum()
   "{total} in all, mean {mean(total, counts.size)}, worst {worst}"
 }
 
-fn mean(total: Int, count: Size) -> Text { (F64(total) / F64(count)).to_fixed(2) }
-
-// Past this total, a float may have too few digits to get a mean's hundredths right.
-const max_float_total = 1 << 44
-
-fn mean_wait(total: Tick, count: Size) -> Text {
-  if total <= max_float_total { return mean(Int(total), count) }
+// Words a mean to two places. It goes through a float, which may hold an exact half as a little
+// less, so that it rounds down: 1/8 is 0.13, but 41/40 is 1.02.
+//
+// A total above `exact_above` is divided without a float, and then a half always rounds up. Only
+// waits need that. Doing it for every mean would change how a half rounds in the largest runs.
+fn mean(total: i128, count: Size, exact_above: i128? = none) -> Text {
+  if total <= (exact_above else total) { return (F64(total) / F64(count)).to_fixed(2) }
   hundredths = (100 * total + count / 2) / count
   "{hundredths / 100}.{Int(hundredths % 100).zero_pad(2)}"
 }
@@ -110,7 +112,8 @@ pub fn waits(ways: [Figures], bands: Bands, job_names: [Text]) -> Text uses noth
 fn wait_row(label: Str, way: Way, measured: Spread?, job_names: [Text]) -> List<Text> {
   some(Spread { jobs, total, p95, worst, worst_job }) =
     measured else return [label, way.name, "0", "-", "-", "-", "-"]
-  [label, way.name, "{jobs}", mean_wait(total, jobs), "{p95}", "{worst}", job_names[worst_job]]
+  mean_wait = mean(total, jobs, exact_above: max_float_wait)
+  [label, way.name, "{jobs}", mean_wait, "{p95}", "{worst}", job_names[worst_job]]
 }
 
 pub fn totals(ways: [Figures]) -> Text uses nothing {

@@ -1,4 +1,4 @@
-import ./jobs { Job, JobId }
+import ./jobs { Job, JobId, Tick }
 import ./network { Traffic }
 import ./outcome { Start }
 
@@ -77,9 +77,23 @@ test "the mean more urgent count goes by starts, which can be there without a fi
   ]
 }
 
+// The mean that a row of waits shows.
+fn shown_wait(total: Tick, jobs: Size) -> Text {
+  wait_row("all", :apart, Spread { jobs, total, p95: 0, worst: 0, worst_job: 0 }, ["a"])[3]
+}
+
 test "a mean wait is rounded as a run's mean is, and keeps its hundredths however long it is" {
-  expect mean_wait(1, 8) == "0.13" and mean_wait(201, 200) == mean(201, 200)
-  expect mean_wait(max_float_total + 1, 8) == "2199023255552.13"
-  expect mean_wait(3 * (1 << 60) + 2, 3) == "1152921504606846976.67"
-  expect mean_wait(1000 * i128(1 << 60) - 1, 1000) == "1152921504606846976.00"
+  expect shown_wait(1, 8) == "0.13" and shown_wait(201, 200) == mean(201, 200)
+  expect shown_wait(max_float_wait + 1, 8) == "2199023255552.13"
+  expect shown_wait(3 * (1 << 60) + 2, 3) == "1152921504606846976.67"
+  expect shown_wait(1000 * i128(1 << 60) - 1, 1000) == "1152921504606846976.00"
+}
+
+// A run has this total if 4,206,300 jobs start while 4,193,700 more urgent ones are held.
+test "an exact half may round down, except in the longest waits" {
+  expect mean(41, 40) == "1.02" and shown_wait(41, 40) == "1.02"
+
+  many = Figures { ..figures_with(none), starts: 8_400_000, more_urgent: 17_639_960_310_000 }
+  expect totals([many]).contains(" 2099995.27 ")
+  expect shown_wait(17_639_960_310_000, 8_400_000) == "2099995.28"
 }
