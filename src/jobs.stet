@@ -7,10 +7,18 @@ pub type Priority = i32  // A higher number is more urgent.
 pub type Tick = i128 where it >= 0  // A moment of simulated time.
 pub type Ticks = u32 where it >= 1  // A length of simulated time.
 
-// Returns the earlier of two ticks, where none means never.
-pub fn soonest(a: Tick?, b: Tick?) -> Tick? {
-  first = a else return b
-  min(first, b else first)
+// Returns the earliest of these ticks, where none means never.
+pub inline fn soonest(ticks: [Tick?]) -> Tick? {
+  claim every tick in ticks {
+    if tick is some(at) { result is some(first) and first <= at }
+  }
+
+  var first: Tick? = none
+  for tick in ticks {
+    if tick is some(at) { first = min(at, first else at) }
+  }
+
+  first
 }
 
 // A Tick has room for the latest and longest outage, followed by as many of the longest jobs as

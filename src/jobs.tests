@@ -16,3 +16,8 @@ test "no change undoes a cancel" (change: Change) {
   canceled = backup.changed(:cancel)
   expect canceled.is_canceled and canceled.changed(change) == canceled
 }
+
+test "the soonest tick is the least, and is never only if they all are" {
+  expect soonest([none, 7, 3, none, 5]) == 3 and soonest([0, none]) == 0
+  expect soonest([none, none]) is none
+}

@@ -21,10 +21,12 @@ pub fn measure(scenario: Scenario, runs: [Run], bands: Bands) -> Measures uses n
   var replay = Replay { tally: Tally.new(bands), roster: Roster.new(scenario.worker_count) }
   var ended = 0, happened = 0, started = 0
   loop {
-    now = soonest(
-      soonest(runs.get(ended)?.ended_at, scenario.events.get(happened)?.at),
-      soonest(starts.get(started)?.0, replay.roster.next_return()),
-    ) else break
+    now = soonest([
+      runs.get(ended)?.ended_at,
+      scenario.events.get(happened)?.at,
+      starts.get(started)?.0,
+      replay.roster.next_return(),
+    ]) else break
     replay.advance(now)
 
     while runs.get(ended) is some(run) and run.ended_at == now {

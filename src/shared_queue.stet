@@ -84,10 +84,12 @@ fn SharedQueue.next_tick(self) -> Tick? {
   claim if @paused_until > @roster.now { comes_by(result, @paused_until) }
 
   pause_end: Tick? = if @paused_until > @roster.now { @paused_until } else { none }
-  soonest(
-    soonest(@scenario.events.get(@events_done)?.at, @finishes.first()?.key.at),
-    soonest(@roster.next_return(), pause_end),
-  )
+  soonest([
+    @scenario.events.get(@events_done)?.at,
+    @finishes.first()?.key.at,
+    @roster.next_return(),
+    pause_end,
+  ])
 }
 
 spec fn comes_by(tick: Tick?, latest: Int) -> Bool { tick is some(at) and at <= latest }

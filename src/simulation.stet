@@ -3,7 +3,7 @@ import random
 import sorted
 import ./dealing { Depth }
 import ./failover { Failover }
-import ./jobs { Change, Job, JobId, Tick, Ticks, WorkerId }
+import ./jobs { Change, Job, JobId, Tick, Ticks, WorkerId, soonest }
 import ./machines { Machines }
 import ./network { Conditions, Network }
 import ./observer { Observer }
@@ -66,8 +66,7 @@ fn Simulation.new(scenario: Scenario, settings: Settings) -> Simulation {
 
 // Returns none once nothing is left to happen.
 fn Simulation.next_tick(self) -> Tick? {
-  ticks = [@scenario.events.get(@events_done)?.at, @network.next_arrival(), @alarms.first()?.0]
-  ticks.filter_map(tick => tick).min()
+  soonest([@scenario.events.get(@events_done)?.at, @network.next_arrival(), @alarms.first()?.0])
 }
 
 fn Simulation.play_tick(edit self, now: Tick) {
