@@ -20,23 +20,28 @@ type Command =
   | generate(Workload)  // print a random scenario
 
 data RunOptions {
-  summary: Bool,         // print only the totals
-  depth: Depth = 8,      // how many jobs a summary lists and a deal shares out
-  period: Ticks = 5,     // ticks between one worker's summaries
-  no_exchange: Bool,     // keep the queues apart, for comparison
-  failover: Bool,        // if a job's own worker is down, try its holder or the next worker
-  loss: Percent = 10,    // chance that a message is lost
-  repeat: Percent = 5,   // chance that a message is repeated
-  min_delay: Ticks = 1,  // fewest ticks that a message takes
-  max_delay: Ticks = 3,  // most ticks that a message takes
-  seed: Int = 1,         // chooses the faults and the peers
-} where min_delay <= max_delay, "--min-delay is above --max-delay"
+  summary: Bool,  // print only the totals
+  exchanges: ExchangeOptions,
+  no_exchange: Bool,  // keep the queues apart, for comparison
+  faults: FaultOptions,
+}
 
 data CompareOptions {
-  bands: Bands?,         // divide the waits at these priorities, as in 50,90
-  handout: u32 = 0,      // fewest ticks between the shared queue's starts
-  depth: Depth = 8,      // how many jobs a summary lists and a deal shares out
-  period: Ticks = 5,     // ticks between one worker's summaries
+  bands: Bands?,     // divide the waits at these priorities, as in 50,90
+  handout: u32 = 0,  // fewest ticks between the shared queue's starts
+  exchanges: ExchangeOptions,
+  faults: FaultOptions,
+}
+
+// The options that both commands take are in two records, this and the next, because the help lists
+// options in the order of their fields, and `run` has --no-exchange between the two.
+data ExchangeOptions {
+  depth: Depth = 8,   // how many jobs a summary lists and a deal shares out
+  period: Ticks = 5,  // ticks between one worker's summaries
+}
+
+// Conditions has this `where` too, but only one on the options is reported as a bad command line.
+data FaultOptions {
   failover: Bool,        // if a job's own worker is down, try its holder or the next worker
   loss: Percent = 10,    // chance that a message is lost
   repeat: Percent = 5,   // chance that a message is repeated
@@ -47,43 +52,22 @@ data CompareOptions {
 
 Command is cli.Cli
 
-RunOptions is cli.Cli {
-  depth as "--depth JOBS"
-  period as "--period TICKS"
+RunOptions is cli.Cli
+
+CompareOptions is cli.Cli { bands as "--bands PRIORITIES", handout as "--handout TICKS" }
+
+ExchangeOptions is cli.Cli { depth as "--depth JOBS", period as "--period TICKS" }
+
+FaultOptions is cli.Cli {
   loss as "--loss PERCENT"
   repeat as "--repeat PERCENT"
   min_delay as "--min-delay TICKS"
   max_delay as "--max-delay TICKS"
 }
 
-CompareOptions is cli.Cli {
-  bands as "--bands PRIORITIES"
-  handout as "--handout TICKS"
-  depth as "--depth JOBS"
-  period as "--period TICKS"
-  loss as "--loss PERCENT"
-  repeat as "--repeat PERCENT"
-  min_delay as "--min-delay TICKS"
-  max_delay as "--max-delay TICKS"
-}
-
-fn RunOptions.settings(self) -> Settings {
-  Settings {
-    conditions: Conditions {
-      loss: @loss,
-      repeat: @repeat,
-      min_delay: @min_delay,
-      max_delay: @max_delay,
-    },
-    depth: @depth,
-    period: if @no_exchange { none } else { @period },
-    seed: @seed,
-    failover: @failover,
-  }
-}
-
-fn CompareOptions.settings(self) -> Settings {
-  CompareOptions { depth, period, loss, repeat, min_delay, max_delay, seed, failover, .. } = self
+fn settings_from(exchanges: ExchangeOptions, faults: FaultOptions) -> Settings {
+  ExchangeOptions { depth, period } = exchanges
+  FaultOptions { failover, loss, repeat, min_delay, max_delay, seed } = faults
   conditions = Conditions { loss, repeat, min_delay, max_delay }
   Settings { conditions, depth, period, seed, failover }
 }
@@ -101,7 +85,9 @@ fn report_on(file: Path?, write: fn(Scenario) fails io.Error) -> u8 {
 }
 
 fn run(script: Scenario, options: RunOptions) {
-  outcome = simulation.play(script, options.settings())
+  var settings = settings_from(options.exchanges, options.faults)
+  if options.no_exchange { settings.period = none }
+  outcome = simulation.play(script, settings)
   io.with_stdout(add => {
     if not options.summary {
       add(report.completion_order(outcome, script.job_names) + "\n")
@@ -113,7 +99,8 @@ fn run(script: Scenario, options: RunOptions) {
 
 fn compare(script: Scenario, options: CompareOptions) {
   divided = options.bands else Bands.undivided()
-  ways = comparison.compare(script, options.settings(), options.handout, divided)
+  settings = settings_from(options.exchanges, options.faults)
+  ways = comparison.compare(script, settings, options.handout, divided)
   io.with_stdout(add => {
     add(report.waits(ways, divided, script.job_names) + "\n")
     add(report.totals(ways))

@@ -93,21 +93,10 @@ test "a bad scenario exits with 1, and a bad command line or a missing file with
 }
 
 test "each option reaches the simulation" {
-  options = RunOptions {
-    summary: false,
-    depth: 2,
-    period: 3,
-    no_exchange: false,
-    failover: true,
-    loss: 4,
-    repeat: 6,
-    min_delay: 7,
-    max_delay: 9,
-    seed: 11,
-  }
-
+  exchanges = ExchangeOptions { depth: 2, period: 3 }
+  faults = FaultOptions { failover: true, loss: 4, repeat: 6, min_delay: 7, max_delay: 9, seed: 11 }
   conditions = Conditions { loss: 4, repeat: 6, min_delay: 7, max_delay: 9 }
-  expect options.settings()
+  expect settings_from(exchanges, faults)
     == Settings { conditions, depth: 2, period: 3, seed: 11, failover: true }
 }
 
