@@ -1,4 +1,4 @@
-fn bands_of(text: Str) -> Bands { Bands.read(text) else panic("the bands are valid") }
+pub fn bands_of(text: Str) -> Bands { Bands.read(text) else panic("the bands are valid") }
 
 fn labels_of(text: Str) -> List<Text> {
   bands = bands_of(text)

@@ -1,3 +1,13 @@
+// Has every worker send what's due, and then delivers every message that has ever been sent.
+fn Cluster.send_and_deliver(edit self, now: Tick) {
+  for id in 0..@workers.size {
+    @run_timers(id, now)
+    @send(id)
+  }
+
+  for index in 0..@network.size { @deliver(index, now) }
+}
+
 // The proofs would hold of a cluster that could never get anywhere, so this shows that one can.
 test "a job moves, and a late change follows it through a restart and repeated messages" {
   policy = Policy { worker_count: 2, depth: 4, period: 100, retry_after: 1 }
@@ -10,12 +20,7 @@ test "a job moves, and a late change follows it through a restart and repeated m
       cluster.restart(0, now)
     }
 
-    for id in 0..2 {
-      cluster.run_timers(id, now)
-      cluster.send(id)
-    }
-
-    for index in 0..cluster.network.size { cluster.deliver(index, now) }
+    cluster.send_and_deliver(now)
     cluster.start(1)
   }
 
@@ -40,12 +45,7 @@ test "a change that a third worker hears stays there, and reaches the job from i
       cluster.hear_own(1, now)
     }
 
-    for id in 0..3 {
-      cluster.run_timers(id, now)
-      cluster.send(id)
-    }
-
-    for index in 0..cluster.network.size { cluster.deliver(index, now) }
+    cluster.send_and_deliver(now)
     cluster.start(1)
   }
 

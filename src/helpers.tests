@@ -1,8 +1,10 @@
-// Random scenarios for tests to play, and what their lines alone say.
+// What the tests of both the simulation and the shared queue use: random scenarios to play, what
+// their lines alone say, and ways to look at an outcome.
 import random
 import ./dealing { Depth }
 import ./jobs { Tick, Ticks }
 import ./network { Conditions }
+import ./outcome { Outcome }
 import ./scenario { Scenario, parse }
 import ./simulation { Settings }
 
@@ -64,4 +66,25 @@ pub fn asked_by(scenario: Scenario, tick: Tick) -> List<Asked> {
   }
 
   asked
+}
+
+// Plays these lines, and describes each run as "job@worker from-to +more_urgent", with a ! if it
+// was interrupted.
+pub fn describe_runs(lines: [Str], play: fn(Scenario) -> Outcome) -> List<Text> {
+  scenario = parse(lines.join("\n"))
+  play(scenario).runs.map(run => {
+    start = run.start
+    name = scenario.job_names[start.job.id]
+    mark = if run.ending is :interrupted { "!" } else { "" }
+    "{name}@{start.worker + 1} {start.at}-{run.ended_at}{mark} +{start.more_urgent}"
+  })
+}
+
+// Each job has either finished once or is listed once as canceled, and only if that was asked.
+pub fn expect_each_job_ends_once(outcome: Outcome, jobs: [Asked]) {
+  for id, asked in jobs {
+    finishes = outcome.runs.count(run => run.start.job.id == id and run.ending is :finished)
+    expect finishes + outcome.canceled.count(canceled => canceled == id) == 1
+    expect finishes == 1 or asked.is_canceled
+  }
 }

@@ -1,11 +1,12 @@
 import random
+import ./bands { bands_of }
 import ./helpers { asked_by, random_scenario, random_settings }
 import ./scenario { parse }
 import ./shared_queue
 import ./simulation { Settings }
 import ./tally { Totals }
 
-// The ticket's rules, counted a tick at a time.
+// A slow model of `measure`, which asks at every tick which jobs wait and which workers are idle.
 fn recount(scenario: Scenario, runs: [Run], cuts: [i32]) -> Measures {
   var waits = Waits { by_band: List.filled(cuts.size + 1, Totals()), all: Totals() }
   var idle: i128 = 0
@@ -41,8 +42,6 @@ fn recount(scenario: Scenario, runs: [Run], cuts: [i32]) -> Measures {
 
   Measures { waits, idle }
 }
-
-fn bands_of(text: Str) -> Bands { Bands.read(text) else panic("the bands are valid") }
 
 test "waits and idleness match a count made a tick at a time, in all three ways" (seed: u32) {
   var rng = random.new(seed)

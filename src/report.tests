@@ -1,3 +1,4 @@
+import ./bands { bands_of }
 import ./jobs { Job, JobId, Tick }
 import ./network { Traffic }
 import ./outcome { Start }
@@ -59,8 +60,7 @@ fn figures_with(spread: Spread?) -> Figures {
 
 test "bands are listed from the highest down, with dashes where no job counts" {
   figures = figures_with(Spread { jobs: 3, total: 20, p95: 11, worst: 12, worst_job: 1 })
-  bands = Bands.read("5") else panic("the bands are valid")
-  expect waits([figures], bands, ["a", "b"]).lines() == [
+  expect waits([figures], bands_of("5"), ["a", "b"]).lines() == [
     "priority  queues  jobs  mean  p95  worst  worst job",
     ">=5       apart      3  6.67   11     12  b",
     "<5        apart      0     -    -      -  -",

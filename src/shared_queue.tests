@@ -1,17 +1,12 @@
 import random
-import ./helpers { asked_by, random_scenario, random_settings }
+import ./helpers {
+  asked_by, describe_runs, expect_each_job_ends_once, random_scenario, random_settings,
+}
 import ./jobs { JobId }
-import ./scenario { parse }
 import ./simulation
 
-// Describes each run as "job@worker from-to", with a ! if it was interrupted.
 fn runs_of(lines: [Str], handout: u32 = 0) -> List<Text> {
-  scenario = parse(lines.join("\n"))
-  play(scenario, handout).runs.map(run => {
-    start = run.start
-    mark = if run.ending is :interrupted { "!" } else { "" }
-    "{scenario.job_names[start.job.id]}@{start.worker + 1} {start.at}-{run.ended_at}{mark}"
-  })
+  describe_runs(lines, scenario => play(scenario, handout))
 }
 
 const three_jobs: List<Text> = [
@@ -22,40 +17,41 @@ const three_jobs: List<Text> = [
 ]
 
 test "the lowest free worker takes the most urgent job, whichever worker it was submitted to" {
-  expect runs_of(three_jobs) == ["high@1 0-10", "tied@2 0-10", "low@1 10-20"]
+  expect runs_of(three_jobs) == ["high@1 0-10 +0", "tied@2 0-10 +0", "low@1 10-20 +0"]
 }
 
 test "a change or a cancel acts at once, even if it names a worker that's down" {
   expect runs_of(three_jobs + ["0 crash 2 for 99", "10 change low priority 10", "20 cancel tied"])
-    == ["high@1 0-10", "low@1 10-20"]
+    == ["high@1 0-10 +0", "low@1 10-20 +0"]
 }
 
 test "an isolated worker finishes its job, and takes no other until it's back" {
   expect runs_of(three_jobs + ["1 isolate 1 for 14", "1 isolate 2 for 12"])
-    == ["high@1 0-10", "tied@2 0-10", "low@2 13-23"]
+    == ["high@1 0-10 +0", "tied@2 0-10 +0", "low@2 13-23 +0"]
 }
 
 test "an interrupted job waits at once for any worker, unless it's canceled" {
   lines = ["workers 2", "0 submit a to 1 priority 1 work 10", "4 crash 1 for 99"]
-  expect runs_of(lines) == ["a@1 0-4!", "a@2 4-14"]
-  expect runs_of(lines + ["{each(3, 4)} cancel a"]) == ["a@1 0-4!"]
+  expect runs_of(lines) == ["a@1 0-4! +0", "a@2 4-14 +0"]
+  expect runs_of(lines + ["{each(3, 4)} cancel a"]) == ["a@1 0-4! +0"]
 }
 
 test "a job that ends in the tick of a crash has finished" {
   expect runs_of(["workers 2", "0 submit a to 1 priority 1 work 5", "5 crash 1 for 1"])
-    == ["a@1 0-5"]
+    == ["a@1 0-5 +0"]
 }
 
 test "a handout spaces out the starts, even after one that's interrupted" {
-  expect runs_of(three_jobs, 3) == ["high@1 0-10", "tied@2 3-13", "low@1 10-20"]
+  expect runs_of(three_jobs, 3) == ["high@1 0-10 +0", "tied@2 3-13 +0", "low@1 10-20 +0"]
   expect runs_of(three_jobs + ["1 crash 1 for 1"], 20)
-    == ["high@1 0-1!", "high@1 20-30", "tied@1 40-50", "low@1 60-70"]
-  expect runs_of(three_jobs, 4294967295).last() == "low@1 8589934590-8589934600"
+    == ["high@1 0-1! +0", "high@1 20-30 +0", "tied@1 40-50 +0", "low@1 60-70 +0"]
+  expect runs_of(three_jobs, 4294967295).last() == "low@1 8589934590-8589934600 +0"
 }
 
 data ModelRun { job: JobId, worker: WorkerId, from: Tick, to: Tick, ending: Ending = :finished }
 
-// The ticket's rules, played a tick at a time. Returns the runs in the order that they start.
+// A slow model of the shared queue, which plays every tick and looks at every job. Returns the runs
+// in the order that they start.
 fn model(scenario: Scenario, handout: u32) -> List<ModelRun> {
   var runs = List<ModelRun>()
   for now in 0..600 {
@@ -115,11 +111,7 @@ test "the runs match a model's, and each job finishes once unless it's canceled"
   })
 
   expect runs.sorted_by(run => (run.from, run.worker)) == model(scenario, handout)
-  for id, asked in asked_by(scenario, 600) {
-    finishes = runs.count(run => run.job == id and run.ending is :finished)
-    expect finishes + outcome.canceled.count(canceled => canceled == id) == 1
-    expect finishes == 1 or asked.is_canceled
-  }
+  expect_each_job_ends_once(outcome, asked_by(scenario, 600))
 }
 
 test "a lone worker that's never isolated plays as it does with its own queue" (seed: u32) {

@@ -1,4 +1,6 @@
-import ./helpers { Asked, asked_by, random_scenario, random_settings }
+import ./helpers {
+  Asked, asked_by, describe_runs, expect_each_job_ends_once, random_scenario, random_settings,
+}
 import ./scenario { Event, parse }
 
 // Every message takes two ticks, so with two workers nothing is left to chance.
@@ -9,15 +11,8 @@ const steady = Settings {
   seed: 1,
 }
 
-// Describes each run as "job@worker from-to +more_urgent", with a ! if it was interrupted.
 fn runs_of(lines: [Str], settings: Settings = steady) -> List<Text> {
-  scenario = parse(lines.join("\n"))
-  play(scenario, settings).runs.map(run => {
-    start = run.start
-    name = scenario.job_names[start.job.id]
-    mark = if run.ending is :interrupted { "!" } else { "" }
-    "{name}@{start.worker + 1} {start.at}-{run.ended_at}{mark} +{start.more_urgent}"
-  })
+  describe_runs(lines, scenario => play(scenario, settings))
 }
 
 // Worker 2 is busy with trivial jobs while urgent ones wait at worker 1.
@@ -279,12 +274,9 @@ test "each job has one owner at every tick, and ends with its newest change" (se
     for id in 0..scenario.worker_count { simulation.expect_best_started(id) }
   }
 
-  outcome = simulation.outcome()
-  for id, asked in asked_by(scenario, simulation.now) {
-    finishes = outcome.runs.count(run => run.start.job.id == id and run.ending is :finished)
-    expect finishes + outcome.canceled.count(canceled => canceled == id) == 1
-    expect finishes == 1 or asked.is_canceled
-
+  jobs = asked_by(scenario, simulation.now)
+  expect_each_job_ends_once(simulation.outcome(), jobs)
+  for id, asked in jobs {
     for machine in simulation.machines.all {
       record = machine.worker.ledger.records.get(id) else continue
       expect record.place is :finished | :dropped | :sent(_) | :remembered
@@ -338,7 +330,7 @@ fn is_down(events: [Event], worker: Int, now: Tick) -> Bool {
 
 data Line { at: Tick, job: Job, own_worker: WorkerId, is_held: Bool }
 
-// Each submission, change and cancel, and its job's own worker, by the ticket's words.
+// Each submission, change and cancel, and its job's own worker, from just the scenario's lines.
 fn lines_of(scenario: Scenario, failover: Bool) -> List<Line> {
   count = Int(scenario.worker_count)
   tries = if failover { count } else { 1 }

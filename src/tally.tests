@@ -1,7 +1,8 @@
+import ./bands { bands_of }
 import ./jobs { Job, Priority }
 import ./observer { Stage }
 
-fn tally_at_nine() -> Tally { Tally.new(Bands.read("9") else panic("the bands are valid")) }
+fn tally_at_nine() -> Tally { Tally.new(bands_of("9")) }
 
 fn seen(id: JobId, priority: Priority, stage: Stage = :not_started) -> Seen {
   Seen { job: Job { id, work: 1, priority }, stage }

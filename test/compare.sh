@@ -2,13 +2,9 @@
 # Compares large scenarios through the built program, $PROGRAM. Each takes a few seconds, and would
 # take hours if its time went by ticks, or by jobs times workers or bands.
 set -eu
+. "$(dirname "$0")/helpers.sh"
 
 compare() { timeout 60 "$PROGRAM" compare scenario "$@" > out; }
-
-# Checks that a row begins with these words, however they're spaced.
-expect_row() {
-  tr -s ' ' < out | grep -q "^$1\( \|$\)" || { echo "expected '$1' in: $(tail out)"; exit 1; }
-}
 
 # A million jobs all finish, in each way.
 "$PROGRAM" generate --jobs 1000000 --span 10000000 --cancels 0 --crashes 10000 > scenario

@@ -2,16 +2,12 @@
 # Plays large scenarios with --failover through the built program, $PROGRAM. Each takes about a
 # second. The first two would take minutes if a line looked at every worker.
 set -eu
+. "$(dirname "$0")/helpers.sh"
 
 play() {
   command=$1
   shift
   timeout 60 "$PROGRAM" "$command" scenario --failover "$@" > out
-}
-
-# Checks that a row begins with these words, however they're spaced.
-expect_row() {
-  tr -s ' ' < out | grep -q "^$1\( \|$\)" || { echo "expected '$1' in: $(tail out)"; exit 1; }
 }
 
 # Of the most workers, only the first is up. Each job goes round to it, and starts at once.
