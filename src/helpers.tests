@@ -8,6 +8,13 @@ import ./outcome { Outcome }
 import ./scenario { Scenario, parse }
 import ./simulation { Settings }
 
+// Returns a scenario with some number of workers in this range, and settings to play it with.
+pub fn random_trial(seed: u32, fewest_workers: Int, most_workers: Int) -> (Scenario, Settings) {
+  var rng = random.new(seed)
+  scenario = random_scenario(edit rng, rng.between(fewest_workers, most_workers))
+  (scenario, random_settings(edit rng))
+}
+
 // It has few priorities, so that ties are common, and many changes and faults.
 pub fn random_scenario(edit rng: random.Rng, worker_count: Int) -> Scenario {
   var lines: List<Text> = ["workers {worker_count}"]

@@ -1,6 +1,6 @@
 import random
 import ./helpers {
-  asked_by, describe_runs, expect_each_job_ends_once, random_scenario, random_settings,
+  asked_by, describe_runs, expect_each_job_ends_once, random_scenario, random_trial,
 }
 import ./jobs { JobId }
 import ./simulation
@@ -115,8 +115,7 @@ test "the runs match a model's, and each job finishes once unless it's canceled"
 }
 
 test "a lone worker that's never isolated plays as it does with its own queue" (seed: u32) {
-  var rng = random.new(seed)
-  scenario = random_scenario(edit rng, 1)
+  (scenario, settings) = random_trial(seed, 1, 1)
   if scenario.events.any(event => event.action is :isolate(_, _)) { return }
-  expect play(scenario, 0) == simulation.play(scenario, random_settings(edit rng))
+  expect play(scenario, 0) == simulation.play(scenario, settings)
 }

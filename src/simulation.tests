@@ -1,5 +1,5 @@
 import ./helpers {
-  Asked, asked_by, describe_runs, expect_each_job_ends_once, random_scenario, random_settings,
+  Asked, asked_by, describe_runs, expect_each_job_ends_once, random_scenario, random_trial,
 }
 import ./scenario { Event, parse }
 
@@ -227,6 +227,17 @@ test "when every message is lost, a cancel still reaches its worker, and the run
   expect outcome.canceled == [0] and outcome.traffic.sent == 0
 }
 
+// Plays the scenario to its end, and has `watch` look at the simulation after each tick.
+fn play_watched(scenario: Scenario, settings: Settings, watch: fn(Simulation)) -> Simulation {
+  var simulation = Simulation.new(scenario, settings)
+  while simulation.next_tick() is some(tick) {
+    simulation.play_tick(tick)
+    watch(simulation)
+  }
+
+  simulation
+}
+
 // Counts the workers that hold the job, the handoffs that would give it to one, and its submitter
 // if it has yet to get through. A job should have just one of these.
 fn Simulation.count_entitled(self, id: JobId) -> Int {
@@ -264,20 +275,16 @@ fn Simulation.expect_best_started(self, id: WorkerId) {
 }
 
 test "each job has one owner at every tick, and ends with its newest change" (seed: u32) {
-  var rng = random.new(seed)
-  scenario = random_scenario(edit rng, rng.between(2, 5))
-  settings = random_settings(edit rng)
-  var simulation = Simulation.new(scenario, settings)
-  while simulation.next_tick() is some(tick) {
-    simulation.play_tick(tick)
+  (scenario, settings) = random_trial(seed, 2, 5)
+  ended = play_watched(scenario, settings, simulation => {
     for id in 0..simulation.submitters.size { expect simulation.count_entitled(id) == 1 }
     for id in 0..scenario.worker_count { simulation.expect_best_started(id) }
-  }
+  })
 
-  jobs = asked_by(scenario, simulation.now)
-  expect_each_job_ends_once(simulation.outcome(), jobs)
+  jobs = asked_by(scenario, ended.now)
+  expect_each_job_ends_once(ended.outcome(), jobs)
   for id, asked in jobs {
-    for machine in simulation.machines.all {
+    for machine in ended.machines.all {
       record = machine.worker.ledger.records.get(id) else continue
       expect record.place is :finished | :dropped | :sent(_) | :remembered
       if record.place is :sent(_) | :remembered { continue }
@@ -287,9 +294,7 @@ test "each job has one owner at every tick, and ends with its newest change" (se
 }
 
 test "a job that starts at its own worker does so with every change made by then" (seed: u32) {
-  var rng = random.new(seed)
-  scenario = random_scenario(edit rng, rng.between(2, 5))
-  settings = random_settings(edit rng)
+  (scenario, settings) = random_trial(seed, 2, 5)
   lines = lines_of(scenario, settings.failover)
   for run in play(scenario, settings).runs {
     Start { at, worker, known, .. } = run.start
@@ -301,11 +306,9 @@ test "a job that starts at its own worker does so with every change made by then
 
 // The workers' proofs stop at their outboxes and timers, and take what they're told on trust.
 test "each worker's mail is sent, its timer is set, and its start is reported truly" (seed: u32) {
-  var rng = random.new(seed)
-  scenario = random_scenario(edit rng, rng.between(2, 5))
-  var simulation = Simulation.new(scenario, random_settings(edit rng))
-  while simulation.next_tick() is some(tick) {
-    simulation.play_tick(tick)
+  (scenario, settings) = random_trial(seed, 2, 5)
+  _ = play_watched(scenario, settings, simulation => {
+    tick = simulation.now
     for id, machine in simulation.machines.all {
       if machine.outage is not none { continue }
       var worker = copy machine.worker
@@ -318,7 +321,7 @@ test "each worker's mail is sent, its timer is set, and its start is reported tr
         expect start.worker == id and start.known == record.job and start.moves == record.moves
       }
     }
-  }
+  })
 }
 
 // Whether one of these events, which have all happened by `now`, has the worker down then.
@@ -363,14 +366,11 @@ fn lines_of(scenario: Scenario, failover: Bool) -> List<Line> {
 }
 
 test "each line goes at once to its job's own worker, or is held for it" (seed: u32) {
-  var rng = random.new(seed)
-  scenario = random_scenario(edit rng, rng.between(1, 5))
-  settings = random_settings(edit rng)
+  (scenario, settings) = random_trial(seed, 1, 5)
   lines = lines_of(scenario, settings.failover)
-  var simulation = Simulation.new(scenario, settings)
   var held = List.filled(scenario.worker_count, List<Job>())
-  while simulation.next_tick() is some(tick) {
-    simulation.play_tick(tick)
+  _ = play_watched(scenario, settings, simulation => {
+    tick = simulation.now
     earlier = scenario.events.filter(event => event.at < tick)
     for id, edit jobs in held {
       if not is_down(earlier, id, tick) { jobs.clear() }
@@ -388,7 +388,7 @@ test "each line goes at once to its job's own worker, or is held for it" (seed: 
     }
 
     for id, machine in simulation.machines.all { expect (machine.outage?.held else []) == held[id] }
-  }
+  })
 }
 
 // Plays a change or a cancel, and checks it against a search of every worker.
@@ -423,10 +423,8 @@ fn Simulation.expect_heard_by_one(edit self, id: JobId, change: Change) {
 }
 
 test "a change that fails over is heard where its job is, or else by the next worker" (seed: u32) {
-  var rng = random.new(seed)
-  scenario = random_scenario(edit rng, rng.between(2, 5))
-  var simulation =
-    Simulation.new(scenario, Settings { ..random_settings(edit rng), failover: true })
+  (scenario, settings) = random_trial(seed, 2, 5)
+  var simulation = Simulation.new(scenario, Settings { ..settings, failover: true })
   while simulation.next_tick() is some(tick) {
     // A copy plays the tick's lines one at a time, since the job may move later in the tick.
     var stepped = copy simulation
@@ -455,14 +453,11 @@ fn stays_down(scenario: Scenario, worker: Int, from: Tick, to: Tick) -> Bool {
 }
 
 test "a job that failed over never goes to a worker that has been down ever since" (seed: u32) {
-  var rng = random.new(seed)
-  scenario = random_scenario(edit rng, rng.between(2, 5))
+  (scenario, settings) = random_trial(seed, 2, 5)
   failed_over = lines_of(scenario, true)
     .filter(line => line.job.version == 0 and line.job.failed_over_at is not none)
-  settings = Settings { ..random_settings(edit rng), failover: true }
-  var simulation = Simulation.new(scenario, settings)
-  while simulation.next_tick() is some(tick) {
-    simulation.play_tick(tick)
+  _ = play_watched(scenario, Settings { ..settings, failover: true }, simulation => {
+    tick = simulation.now
     for line in failed_over {
       for machine in simulation.machines.all {
         if machine.worker.ledger.records.get(line.job.id)?.place is some(:sending(to)) {
@@ -470,22 +465,20 @@ test "a job that failed over never goes to a worker that has been down ever sinc
         }
       }
     }
-  }
+  })
 }
 
 test "failover changes nothing if no line finds its worker down" (seed: u32) {
-  var rng = random.new(seed)
-  scenario = random_scenario(edit rng, rng.between(1, 5))
-  settings = Settings { ..random_settings(edit rng), failover: false }
+  (scenario, settings) = random_trial(seed, 1, 5)
   if scenario.worker_count == 1 or lines_of(scenario, false).all(line => not line.is_held) {
-    expect play(scenario, Settings { ..settings, failover: true }) == play(scenario, settings)
+    expect play(scenario, Settings { ..settings, failover: true })
+      == play(scenario, Settings { ..settings, failover: false })
   }
 }
 
 test "each start's count matches one made from just the scenario and the list of runs" (seed: u32) {
-  var rng = random.new(seed)
-  scenario = random_scenario(edit rng, rng.between(2, 5))
-  runs = play(scenario, random_settings(edit rng)).runs
+  (scenario, settings) = random_trial(seed, 2, 5)
+  runs = play(scenario, settings).runs
   expect runs.map(run => run.ended_at).is_sorted()
 
   for run in runs {
@@ -508,22 +501,19 @@ test "each start's count matches one made from just the scenario and the list of
 }
 
 test "a lone worker is one shared queue, and never strays" (seed: u32) {
-  var rng = random.new(seed)
-  outcome = play(random_scenario(edit rng, 1), random_settings(edit rng))
+  (scenario, settings) = random_trial(seed, 1, 1)
+  outcome = play(scenario, settings)
   expect outcome.runs.all(run => run.start.more_urgent == 0 and run.start.known == run.start.job)
   expect outcome.traffic.sent == 0
 }
 
 test "without exchanges, no message is sent" (seed: u32) {
-  var rng = random.new(seed)
-  scenario = random_scenario(edit rng, rng.between(2, 5))
-  expect play(scenario, Settings { ..random_settings(edit rng), period: none }).traffic.sent == 0
+  (scenario, settings) = random_trial(seed, 2, 5)
+  expect play(scenario, Settings { ..settings, period: none }).traffic.sent == 0
 }
 
 test "a scenario plays the same way each time" (seed: u32) {
-  var rng = random.new(seed)
-  scenario = random_scenario(edit rng, 4)
-  settings = random_settings(edit rng)
+  (scenario, settings) = random_trial(seed, 4, 4)
   first = play(scenario, settings)
   expect play(scenario, settings) == first
 }
