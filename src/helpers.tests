@@ -1,11 +1,11 @@
-// What the tests of both the simulation and the shared queue use: random scenarios to play, what
-// their lines alone say, and ways to look at an outcome.
+// What several modules' tests share: random scenarios to play, what their lines alone say, and ways
+// to look at an outcome.
 import random
 import ./dealing { Depth }
-import ./jobs { Tick, Ticks }
+import ./jobs { Job, Tick, Ticks, WorkerId }
 import ./network { Conditions }
 import ./outcome { Outcome }
-import ./scenario { Scenario, parse }
+import ./scenario { Event, Scenario, parse }
 import ./simulation { Settings }
 
 // Returns a scenario with some number of workers in this range, and settings to play it with.
@@ -73,6 +73,43 @@ pub fn asked_by(scenario: Scenario, tick: Tick) -> List<Asked> {
   }
 
   asked
+}
+
+// Whether one of these events, which have all happened by `now`, has the worker down then.
+pub fn is_down(events: [Event], worker: Int, now: Tick) -> Bool {
+  events.any(event => {
+    event.action is :crash(id, length) and id == worker and now < event.at + length
+  })
+}
+
+pub data Line { at: Tick, job: Job, own_worker: WorkerId, is_held: Bool }
+
+// Each submission, change and cancel, and its job's own worker, from just the scenario's lines.
+pub fn lines_of(scenario: Scenario, failover: Bool) -> List<Line> {
+  count = Int(scenario.worker_count)
+  tries = if failover { count } else { 1 }
+  var lines = List<Line>()
+  for index, event in scenario.events {
+    earlier = scenario.events[..index]
+    (job, own_worker) = match event.action {
+      :submit(job, named) => {
+        tried = List.filled_by(tries, step => WorkerId((named + step) % count))
+        taker = tried.first_where(id => not is_down(earlier, id, event.at)) else named
+        (Job { ..job, failed_over_at: if taker == named { none } else { u32(event.at) } }, taker)
+      }
+      :change(id, change) => {
+        last = lines.last_where(line => line.job.id == id) else panic("the job was submitted")
+        if last.job.is_canceled and change is not :cancel { continue }
+        (last.job.changed(change), last.own_worker)
+      }
+      :crash(_, _) | :isolate(_, _) => continue
+    }
+
+    is_held = is_down(earlier, own_worker, event.at)
+    lines.push(Line { at: event.at, job, own_worker, is_held })
+  }
+
+  lines
 }
 
 // Plays these lines, and describes each run as "job@worker from-to +more_urgent", with a ! if it
