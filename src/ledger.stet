@@ -226,7 +226,6 @@ pub fn Ledger.receive(edit self, handoff: Handoff) -> (Receipt, Handoff?) {
 //
 // If the job has left and this version is news, it returns the handoff that has to carry it on.
 fn Ledger.hear(edit self, job: Job, by_move: Size?) -> Handoff? {
-  owed_before = @unconfirmed(job.id)
   known = @records.get(job.id) else Record { job, moves: 0, place: :remembered }
   record = if by_move is some(moves) and is_new_arrival(known, moves) {
     after_arrival(known, job, moves)
@@ -235,8 +234,7 @@ fn Ledger.hear(edit self, job: Job, by_move: Size?) -> Handoff? {
   }
 
   @store(record)
-  owed = @unconfirmed(job.id)
-  if owed != owed_before { owed } else { none }
+  if record.place is :sending(_) and record != known { @unconfirmed(job.id) } else { none }
 }
 
 // Gives a job to another worker, and returns the handoff to send. Only a waiting job can be given.
