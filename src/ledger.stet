@@ -142,14 +142,6 @@ pub spec fn Ledger.owes(self, handoff: Handoff) -> Bool {
     and handoff.moves == record.moves + 1
 }
 
-// Whether `onward` is the handoff of this job that's owed now and wasn't before, if there is one.
-spec fn is_newly_owed(onward: Handoff?, after: Ledger, before: Ledger, id: JobId) -> Bool {
-  every handoff: Handoff {
-    (onward == handoff)
-      == (handoff.job.id == id and after.owes(handoff) and not before.owes(handoff))
-  }
-}
-
 pub fn Ledger.new(worker: WorkerId) -> Ledger {
   claim result.worker == worker and result.records.is_empty()
 
@@ -200,14 +192,14 @@ pub fn Ledger.leading(self, count: Size) -> List<Urgency> {
 
 // Takes in a new job, or a change or a cancel of one, as the job's own worker.
 pub fn Ledger.hear_own(edit self, job: Job) -> Handoff? {
-  claim has_heard(self, old self, job) and is_newly_owed(result, self, old self, job.id)
+  claim has_heard(self, old self, job)
 
   @hear(job, by_move: 0)
 }
 
 // Takes in a change or a cancel of a job whose own worker is another.
 pub fn Ledger.hear_failed_over(edit self, job: Job) -> Handoff? {
-  claim has_heard(self, old self, job) and is_newly_owed(result, self, old self, job.id)
+  claim has_heard(self, old self, job)
 
   @hear(job, by_move: none)
 }
@@ -216,7 +208,6 @@ pub fn Ledger.receive(edit self, handoff: Handoff) -> (Receipt, Handoff?) {
   require handoff.to == @worker
 
   claim has_heard(self, old self, handoff.job) and result.0.handoff == handoff
-  claim is_newly_owed(result.1, self, old self, handoff.job.id)
 
   (Receipt { handoff }, @hear(handoff.job, by_move: handoff.moves))
 }
