@@ -47,6 +47,7 @@
 - At its restart, the job's own worker sends a held change after a job that has left, even if the job has already heard.
 
 ### The shared queue
+It follows the rules above, but for messages, `--failover` and these:
 - It hears submissions, changes and cancels at once, whichever worker they name, even one that's down.
 - A worker that's isolated finishes its job, though it takes no other.
 - A job that a crash interrupts waits again at once, for any worker, unless it's canceled.

@@ -2,14 +2,14 @@
 // in end_to_end/ run it in the same way, and cover what it prints.
 import server/scenarios { CommandResult, run_command, start_command }
 
-const next_door: [u8] = embed "../examples/next-door.txt"
+const examples = embed "../examples/"
 
 // With this network and two workers, nothing is left to chance.
 pub const reliable = "--loss 0 --repeat 0 --min-delay 1 --max-delay 1"
 
 pub fn with_tool(scene: fn()) {
   scenarios.run(main, autostart: false, files: [], () => {
-    scenarios.write_file("next-door.txt", next_door)
+    for (name, contents) in examples { scenarios.write_file("./{name}", contents) }
     scene()
   })
 }

@@ -51,3 +51,35 @@ test "the README's comparison" with scenarios {
       """)
   })
 }
+
+test "the README's outage, with --failover" with scenarios {
+  with_tool(() => {
+    expect run_command("run outage.txt --failover") == printed("""
+      order  job     priority  worker  moves  start  end  more urgent  note
+          -  report         3       1      0      0    5            0  interrupted by a crash
+          1  alarm         99       2      0      6   10            0
+          2  report         3       1      0    105  125            0
+
+      jobs         2 finished by tick 125, 0 canceled, 0 canceled too late
+      starts       3 in all, 3 in order, 1 interrupted
+      more urgent  0 in all, mean 0.00, worst 0
+      messages     0 sent, 0 repeated, 0 lost
+      """)
+  })
+}
+
+test "the README's stranded job" with scenarios {
+  with_tool(() => {
+    expect run_command("compare stranded.txt --loss 0 --repeat 0 --max-delay 1") == printed("""
+      priority  queues    jobs    mean   p95  worst  worst job
+      all       shared       2    3.50     7      7  alarm
+      all       exchange     2  501.50  1003   1003  alarm
+      all       apart        2    4.50     9      9  alarm
+
+      queues    finished  by tick  more urgent  idle  messages
+      shared           2       14         0.00     0         0
+      exchange         2     1008         0.00   997       504
+      apart            2       14         0.00     2         0
+      """)
+  })
+}
