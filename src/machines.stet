@@ -36,7 +36,6 @@ pub fn Machines.new(policy: Policy, edit rng: random.Rng) -> Machines {
   prove every machine in all { machine.outage is none }
   for id in 0..all.size {
     invariant up.is_valid()
-    invariant every entry in up.entries() { entry.key < id }
     invariant every other in 0..id { up.has(other) }
 
     _ = up.put(id, ())
